@@ -1,0 +1,37 @@
+// Slow and obvious versions of the rules, for tests to compare with. They call none of the real
+// code.
+import ./sight { Separation }
+
+// Generated rows use small separations, so that most pairs are on the paper and many compete.
+pub type SmallSeparation = u16 where 1 <= it <= 9
+
+pub fn as_separations(row: [SmallSeparation]) -> List<Separation> {
+  var separations = List<Separation>()
+  for separation in row { separations.push(separation) }
+  separations
+}
+
+// Returns the left and right pixels of a column's point, or none if either eye can't see it. It
+// follows both lines of sight from the paper to the point, one step of depth at a time.
+pub fn visible_pair(separations: [Separation], column: Int) -> (Int, Int)? {
+  separation = Int(separations[column])
+  left = column - separation / 2
+  right = left + separation
+  if left < 0 or right >= separations.size { return none }
+
+  for depth in 0..separation {
+    if separations[left + depth / 2] <= depth { return none }
+    if separations[right - depth.ceil_div(2)] <= depth { return none }
+  }
+
+  (left, right)
+}
+
+// Calls visit with every row of this width whose separations are from 1 to `largest`.
+pub fn for_each_row(width: Size, largest: Int, visit: fn([Separation])) {
+  for number in 0..largest.pow(width) {
+    var row = List<Separation>()
+    for column in 0..width { row.push(u16(number / largest.pow(column) % largest + 1)) }
+    visit(row)
+  }
+}
