@@ -35,3 +35,19 @@ pub fn for_each_row(width: Size, largest: Int, visit: fn([Separation])) {
     visit(row)
   }
 }
+
+// Colours a row from its noise. It merges the two chains at each visible pair, whatever their
+// shapes, and each chain takes the noise at its leftmost pixel.
+pub fn painted(separations: [Separation], noise: [u8]) -> List<u8> {
+  var firsts = List.filled_by(separations.size, pixel => Int(pixel))
+  for column in 0..separations.size {
+    (left, right) = visible_pair(separations, column) else continue
+    kept = min(firsts[left], firsts[right])
+    merged = max(firsts[left], firsts[right])
+    for edit first in firsts {
+      if first == merged { first = kept }
+    }
+  }
+
+  firsts.map(first => noise[first])
+}
