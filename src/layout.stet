@@ -1,0 +1,123 @@
+// Wraps a clue into centred lines, in the largest letters that fit the page.
+import ./font { Glyph }
+import ./geometry
+
+// The box that the ink stays in, in millimetres. Its side margins are wider than half the wall's
+// separation, so that both pixels of every letter's points are on the paper.
+const box_width = 216
+const box_height = 156
+const box_centre = Spot { x: F64(geometry.page_width) / 2.0, y: 98.0 }
+
+// These are in the font's units. Gaps are between the middles of strokes, and not their edges.
+const pen_width = 2
+const letter_gap = 4
+const word_gap = 9
+const line_gap = 5
+
+// The length of one of the font's units, in tenths of a millimetre. The smallest gives letters that
+// are 16 mm tall. Below that, their strokes are lost in the speckles.
+const smallest_scale = 16
+const largest_scale = 70
+
+// A place on the page, in millimetres from its top left corner.
+pub data Spot { x: F64, y: F64 }
+pub data PenStroke { from: Spot, to: Spot }
+pub data Lettering { pen_radius: F64, strokes: List<PenStroke> }
+
+pub type Refusal = blank | no_glyph(Char) | long_word(Text) | long_clue
+
+Refusal is Shown {
+  fn text(self) -> Text {
+    match self {
+      :blank => "the clue is blank"
+      :no_glyph(character) =>
+        "the font has no {character} (U+{Int(character).hex(4).upper_ascii()})"
+      :long_word(word) => "the word {word} is too long to be read on one line"
+      :long_clue => "the clue is too long to be read on one page"
+    }
+  }
+}
+
+// Glyphs that stand side by side, as a word or a line. Each is paired with its distance from the
+// run's left end.
+type Run { glyphs: List<(Int, Glyph)> = [], width: Int = 0 }
+
+fn Run.add(edit self, other: Run, gap: Int) {
+  start = if @glyphs.is_empty() { 0 } else { @width + gap }
+  for (offset, glyph) in other.glyphs { @glyphs.push((start + offset, glyph)) }
+  @width = start + other.width
+}
+
+// A line break in the clue starts a new line on the page.
+pub fn lay_out(clue: Str) -> Lettering fails Refusal {
+  paragraphs = clue.lines().map(line => line.words().map(word => spell(word)))
+  if paragraphs.all(words => words.is_empty()) { fail :blank }
+
+  for scale in reverse smallest_scale..=largest_scale {
+    lines = wrap(paragraphs, scale)
+    is_narrow_enough = lines.all(line => fits(line.width, scale, box_width))
+    if is_narrow_enough and fits(height(lines.size), scale, box_height) {
+      return place(lines, scale)
+    }
+  }
+
+  fail :long_clue
+}
+
+fn spell(word: Str) -> Run fails Refusal {
+  var run = Run {}
+  for character in word.chars {
+    glyph = font.glyph(character) else fail :no_glyph(character)
+    run.add(Run { glyphs: [(0, glyph)], width: glyph.width }, letter_gap)
+  }
+
+  if not fits(run.width, smallest_scale, box_width) { fail :long_word(word) }
+  run
+}
+
+// Whether strokes that span this many of the font's units keep their ink within `room` millimetres.
+fn fits(span: Int, scale: Int, room: Int) -> Bool { (span + pen_width) * scale <= room * 10 }
+
+fn height(line_count: Size) -> Int { line_count * (font.cap_height + line_gap) - line_gap }
+
+// Puts as many words on each line as fit. A word that's too wide gets a line to itself.
+fn wrap(paragraphs: [List<Run>], scale: Int) -> List<Run> {
+  var lines = List<Run>()
+  for words in paragraphs {
+    for at, word in words {
+      if at > 0
+          and edit lines.last() is some(line)
+          and fits(line.width + word_gap + word.width, scale, box_width) {
+        line.add(word, word_gap)
+      } else {
+        lines.push(word)
+      }
+    }
+  }
+
+  lines
+}
+
+fn place(lines: [Run], scale: Int) -> Lettering {
+  unit = F64(scale) / 10.0
+  var strokes = List<PenStroke>()
+  for number, line in lines {
+    top = F64(number * (font.cap_height + line_gap)) - F64(height(lines.size)) / 2.0
+    for (offset, glyph) in line.glyphs {
+      left = F64(offset) - F64(line.width) / 2.0
+      corner = Spot { x: box_centre.x + left * unit, y: box_centre.y + top * unit }
+      for stroke in glyph.strokes {
+        strokes.push(PenStroke {
+          from: on_page(stroke.from, corner, unit),
+          to: on_page(stroke.to, corner, unit),
+        })
+      }
+    }
+  }
+
+  Lettering { pen_radius: F64(pen_width) / 2.0 * unit, strokes }
+}
+
+fn on_page(point: font.Point, corner: Spot, unit: F64) -> Spot {
+  Spot { x: corner.x + F64(point.x) * unit, y: corner.y + F64(point.y) * unit }
+}
