@@ -36,7 +36,7 @@ pub fn Chains.relink(edit self, separations: [Separation]) {
 }
 
 // Takes a row of noise, and spreads the colour of each chain's first pixel along that chain.
-pub fn Chains.paint(self, edit colours: [u8]) {
+pub fn Chains.paint<T: Plain>(self, edit colours: [T]) {
   require colours.size == @separations.size
 
   for pixel, link in @links { colours[pixel] = colours[pixel - Int(link)] }

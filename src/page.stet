@@ -1,0 +1,73 @@
+// Draws a clue's page, a row at a time.
+import crc
+import random
+import ./chains { Chains }
+import ./depth_map
+import ./geometry { Dpi, Relief, letter_relief }
+import ./layout { Lettering }
+import ./png_writer { Colour, Format, Palette }
+import ./sight { Separation }
+
+// Black, white, sea blue and gold. Two are dark and two are light, so a grey print works too.
+const palette: Palette = [[0, 0, 0], [255, 255, 255], [0, 80, 160], [255, 200, 40]]
+
+pub type Page {
+  pub readonly format: Format,
+  lettering: Lettering,
+  noise_seed: u64,
+  separation_by_relief: [Separation; letter_relief + 1],
+
+  // These hold one row. They're kept only to be reused.
+  reliefs: List<Relief>,
+  separations: List<Separation>,
+  chains: Chains,
+}
+
+pub fn Page.new(clue: Str, seed: u64, dpi: Dpi) -> Page fails layout.Refusal {
+  width = geometry.pixels(geometry.page_width, dpi)
+  height = geometry.pixels(geometry.page_height, dpi)
+  var separation_by_relief: [Separation; letter_relief + 1] = [1; letter_relief + 1]
+  for relief in 0..=letter_relief {
+    separation_by_relief[relief] = geometry.separation(u8(relief), dpi)
+  }
+
+  Page {
+    format: Format { width, height, dpi, palette },
+    lettering: layout.lay_out(clue),
+
+    // If two clues shared their noise, laying one page on the other would show where they differ.
+    noise_seed: seed ^ (u64(crc.crc32(0, clue)) << 32),
+    separation_by_relief,
+    reliefs: List.filled(width, 0),
+    separations: List.filled(width, 1),
+    chains: Chains.new(),
+  }
+}
+
+// Fills in row number `y`, which doesn't depend on any that were drawn before it.
+pub fn Page.draw_row(edit self, y: Size, edit colours: [Colour]) {
+  depth_map.draw_row(@lettering, y, @format.dpi, edit @reliefs)
+  look_up(@reliefs, @separation_by_relief, edit @separations)
+  @chains.relink(@separations)
+  fill_with_noise(@noise_seed, y, edit colours)
+  @chains.paint(edit colours)
+}
+
+fn look_up(
+  reliefs: [Relief],
+  separation_by_relief: [Separation; letter_relief + 1],
+  edit separations: [Separation],
+) {
+  require separations.size == reliefs.size
+
+  for x, relief in reliefs { separations[x] = separation_by_relief[relief] }
+}
+
+// Each random word colours 32 pixels.
+simd fn fill_with_noise(seed: u64, y: Size, edit colours: [Colour]) {
+  var rng = random.stream(seed, y)
+  for start in 0..colours.size by 32 {
+    bits = rng.next()
+    for at in 0..min(32, colours.size - start) { colours[start + at] = u8((bits >> (2 * at)) & 3) }
+  }
+}

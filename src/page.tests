@@ -1,0 +1,63 @@
+import ./plain
+
+fn row(edit page: Page, y: Size) -> List<Colour> {
+  var colours: List<Colour> = List.filled(page.format.width, 0)
+  page.draw_row(y, edit colours)
+  colours
+}
+
+fn rows(clue: Str, seed: u64) -> List<List<Colour>> {
+  var page = Page.new(clue, seed, 50), all = List<List<Colour>>()
+  for y in 0..page.format.height { all.push(row(edit page, y)) }
+  all
+}
+
+// Returns the share of pixels in which two pictures agree, below the top margin.
+fn likeness(a: [List<Colour>], b: [List<Colour>]) -> F64 {
+  var same = 0, total = 0
+  for y in 30..a.size {
+    for x, colour in a[y] { same += Int(colour == b[y][x]) }
+    total += a[y].size
+  }
+
+  F64(same) / F64(total)
+}
+
+test "real rows are coloured as the plain version colours them" {
+  dpi = each(50, 97)
+  var page = Page.new("under the oak", 7, dpi)
+  for y in 60..page.format.height by 13 {
+    var reliefs: List<Relief> = List.filled(page.format.width, 0)
+    depth_map.draw_row(page.lettering, y, dpi, edit reliefs)
+    separations = reliefs.map(relief => geometry.separation(relief, dpi))
+
+    var noise: List<Colour> = List.filled(page.format.width, 0)
+    fill_with_noise(page.noise_seed, y, edit noise)
+    expected = plain.painted(separations, noise.map(colour => u8(colour)))
+    expect row(edit page, y).map(colour => u8(colour)) == expected
+  }
+}
+
+test "the same clue and seed give the same rows, in whatever order they're drawn" {
+  first = rows("dig here", 1)
+  var page = Page.new("dig here", 1, 50)
+  for y in reverse 0..first.size { expect row(edit page, y) == first[y] }
+}
+
+test "another seed, another clue or the next row is alike only by chance" {
+  first = rows("dig here", 1)
+  expect 0.23 < likeness(first, rows("dig here", 2)) < 0.27
+  expect 0.23 < likeness(first, rows("dig there", 1)) < 0.27
+  expect 0.23 < likeness(first[1..], first) < 0.27
+}
+
+test "every colour is as common on the letters as on the wall" {
+  var page = Page.new("dig here", 1, 100), counts = [[0; 4]; 2]
+  for y in 60..page.format.height {
+    for x, colour in row(edit page, y) { counts[Int(page.reliefs[x] > 0)][colour] += 1 }
+  }
+
+  for surface in counts {
+    for count in surface { expect 0.24 < F64(count) / F64(surface.sum()) < 0.26 }
+  }
+}
