@@ -1,0 +1,74 @@
+// These tests run the real main on a simulated machine.
+import server/scenarios {
+  CommandResult, check_all_or_nothing, read_file, read_file_bytes, run_command,
+}
+
+fn with_tool(scene: fn()) {
+  scenarios.run(main, autostart: false, files: [("old.png", "an earlier page")], scene)
+}
+
+fn picture(arguments: Str) -> List<u8> {
+  expect run_command("{arguments} -o clue.png") == CommandResult {}
+  read_file_bytes("clue.png") else panic("nothing was saved")
+}
+
+test "a clue becomes a PNG of the page's size" with scenarios {
+  with_tool(() => {
+    bytes = picture("'under the oak'")
+    expect bytes[1..4] == "PNG".bytes and bytes.be32(16) == 1000 and bytes.be32(20) == 724
+    expect picture("oak --dpi 50").be32(16) == 500
+  })
+}
+
+test "the same clue and seed give the same file" with scenarios {
+  with_tool(() => {
+    expect picture("oak --dpi 50") == picture("oak --dpi 50 --seed 0")
+    expect picture("oak --dpi 50") != picture("oak --dpi 50 --seed 18446744073709551615")
+  })
+}
+
+table Refused | clue: Str        | message: Str {
+  blank       | "' '"            | "the clue is blank"
+  no_glyph    | "café"           | "the font has no é (U+00E9)"
+  long_word   | "hippopotamuses" | "the word hippopotamuses is too long to be read on one line"
+  long_clue   | "'mammoth mammoth mammoth mammoth mammoth mammoth mammoth mammoth'" | "the clue is too long to be read on one page"
+}
+
+test "a refused clue says why, and leaves the old file alone" with scenarios {
+  with_tool(() => {
+    for refused in Refused.all {
+      expect run_command("{refused.clue} -o old.png")
+        == CommandResult { exit_code: 1, stderr: "stereogram: {refused.message}\n" }
+      expect read_file("old.png") == "an earlier page"
+    }
+  })
+}
+
+test "a wrong command line exits with 2" with scenarios {
+  with_tool(() => {
+    for arguments in [
+      "oak",
+      "-o x",
+      "oak -o x --dpi 49",
+      "oak -o x --dpi 1201",
+      "oak -o x --seed -1",
+    ] {
+      expect run_command(arguments).exit_code == 2
+    }
+
+    expect read_file("x") is none
+  })
+}
+
+test "a picture that can't be written exits with 3" with scenarios {
+  with_tool(() => {
+    expect run_command("oak -o nowhere/x.png") == CommandResult {
+      exit_code: 3,
+      stderr: "stereogram: couldn't write the picture: \"nowhere/x.png\": no such file or folder\n",
+    }
+  })
+}
+
+test "whatever fails, the file is the old page or the whole new one" with scenarios {
+  with_tool(() => check_all_or_nothing("oak --dpi 50 -o old.png"))
+}
