@@ -10,6 +10,12 @@ import ./sight { Separation }
 
 // Black, white, sea blue and gold. Two are dark and two are light, so a grey print works too.
 const palette: Palette = [[0, 0, 0], [255, 255, 255], [0, 80, 160], [255, 200, 40]]
+const black: Colour = 0
+const white: Colour = 1
+
+// A white strip above the speckles holds two dots. These are in millimetres.
+const guide_height = 12
+const guide_dot_radius = 2
 
 pub type Page {
   pub readonly format: Format,
@@ -46,11 +52,31 @@ pub fn Page.new(clue: Str, seed: u64, dpi: Dpi) -> Page fails layout.Refusal {
 
 // Fills in row number `y`, which doesn't depend on any that were drawn before it.
 pub fn Page.draw_row(edit self, y: Size, edit colours: [Colour]) {
+  if y < geometry.pixels(guide_height, @format.dpi) {
+    draw_guide_row(y, @format.dpi, edit colours)
+    return
+  }
+
   depth_map.draw_row(@lettering, y, @format.dpi, edit @reliefs)
   look_up(@reliefs, @separation_by_relief, edit @separations)
   @chains.relink(@separations)
   fill_with_noise(@noise_seed, y, edit colours)
   @chains.paint(edit colours)
+}
+
+// The dots are as far apart as the wall's pairs, so a reader who sees three is looking at the wall.
+fn draw_guide_row(y: Size, dpi: Dpi, edit colours: [Colour]) {
+  colours.fill(white)
+  radius = geometry.pixels(guide_dot_radius, dpi)
+  dy = y - geometry.pixels(guide_height, dpi) / 2
+  wall = geometry.separation(0, dpi)
+  middle = colours.size / 2
+  for centre in [sight.left_pixel(middle, wall), sight.right_pixel(middle, wall)] {
+    for dx in -radius..=radius {
+      // Adding the radius rounds off the single pixels that would stick out on four sides.
+      if dx * dx + dy * dy < radius * radius + radius { colours[centre + dx] = black }
+    }
+  }
 }
 
 fn look_up(

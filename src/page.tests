@@ -12,7 +12,7 @@ fn rows(clue: Str, seed: u64) -> List<List<Colour>> {
   all
 }
 
-// Returns the share of pixels in which two pictures agree, below the top margin.
+// Returns the share of pixels in which two pictures agree, below the guide dots.
 fn likeness(a: [List<Colour>], b: [List<Colour>]) -> F64 {
   var same = 0, total = 0
   for y in 30..a.size {
@@ -60,4 +60,19 @@ test "every colour is as common on the letters as on the wall" {
   for surface in counts {
     for count in surface { expect 0.24 < F64(count) / F64(surface.sum()) < 0.26 }
   }
+}
+
+test "the guide dots are round, and as far apart as the wall's pairs" {
+  // At 50 dpi, the strip is 24 pixels tall, a dot's radius is 4, and the wall's separation is 62.
+  var page = Page.new("oak", 0, 50)
+  widths = [0, 0, 0, 0, 0, 0, 0, 0, 3, 7, 7, 9, 9, 9, 7, 7, 3, 0, 0, 0, 0, 0, 0, 0]
+  for y, width in widths {
+    for x, colour in row(edit page, y) {
+      is_on_dot = 2 * min((x - 219).abs(), (x - 281).abs()) < width
+      expect colour == if is_on_dot { black } else { white }
+    }
+  }
+
+  speckles = row(edit page, widths.size)
+  expect speckles[62..] == speckles[..500 - 62] and Set.of(speckles).size == 4
 }
