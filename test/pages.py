@@ -1,0 +1,101 @@
+#!/usr/bin/env python3
+"""Runs the built program, and reads its pages as a printer and a pair of eyes would."""
+import hashlib
+import os
+import struct
+import subprocess
+import time
+import zlib
+
+PROGRAM = os.environ["PROGRAM"]
+LONG_CLUE = "Look behind grandmother's clock, then walk 20 steps north and dig by the gate!"
+
+
+def make(clue, *options):
+    command = [PROGRAM, clue, "-o", "-", *options]
+    return subprocess.run(command, check=True, stdout=subprocess.PIPE).stdout
+
+
+def decode(png):
+    """Checks every checksum, and returns the width and the packed rows."""
+    assert png[:8] == b"\x89PNG\r\n\x1a\n"
+    chunks, at = {}, 8
+    while at < len(png):
+        size, kind = struct.unpack_from(">I4s", png, at)
+        end = at + 8 + size
+        assert struct.unpack_from(">I", png, end)[0] == zlib.crc32(png[at + 4:end])
+        chunks.setdefault(kind, []).append(png[at + 8:end])
+        at = end + 4
+    assert list(chunks) == [b"IHDR", b"PLTE", b"pHYs", b"IDAT", b"IEND"]
+
+    width, height = struct.unpack_from(">II", chunks[b"IHDR"][0])
+    per_metre = struct.unpack_from(">I", chunks[b"pHYs"][0])[0]
+    assert round(1000 * width / per_metre) == 254 and round(1000 * height / per_metre) == 184
+
+    data = zlib.decompress(b"".join(chunks[b"IDAT"]))
+    stride = 1 + (width + 3) // 4
+    assert len(data) == stride * height and not any(data[::stride])
+    return width, [data[at + 1:at + stride] for at in range(0, len(data), stride)]
+
+
+def separation_seen(rows, x, y):
+    """Returns the one separation at which all the pairs around a spot match, or None."""
+    def colour(x, y):
+        return rows[y][x // 4] >> (6 - 2 * (x % 4)) & 3
+
+    patch = [(x + dx, y + dy) for dx in range(-2, 3) for dy in range(-2, 3)]
+    matches = [
+        s for s in range(60, 180)
+        if all(colour(x - s // 2, y) == colour(x - s // 2 + s, y) for x, y in patch)
+    ]
+    return matches[0] if len(matches) == 1 else None
+
+
+def check_the_letters_can_be_seen():
+    # At 100 dpi, the wall's pairs are 124 pixels apart and the letters' are 117. This looks at
+    # spots 14 mm apart, which for this clue are all well on or off a stroke.
+    _, rows = decode(make("HI."))
+    marks = {124: ".", 117: "#"}
+    seen = [
+        "".join(
+            marks.get(separation_seen(rows, round(x / 0.254), round(y / 0.254)), "?")
+            for x in range(50, 205, 14)
+        )
+        for y in range(56, 141, 14)
+    ]
+    assert seen == [
+        "............",
+        ".#..#.###...",
+        ".#..#..#....",
+        ".####..#....",
+        ".#..#..#....",
+        ".#..#.###.#.",
+        "............",
+    ], seen
+
+
+def check_a_page_can_be_made_again():
+    # A change to this hash means that a lost page can no longer be reprinted from its seed.
+    digest = hashlib.sha256(make("under the old oak", "--seed", "7")).hexdigest()
+    assert digest == "84e2757c3e37784a645a06d8f1682f1a30887dc2ff2135aea548d97bdbb16ca0", digest
+
+
+def check_a_dozen_pages_take_seconds():
+    start = time.monotonic()
+    pages = [make(LONG_CLUE, "--seed", str(seed), "--dpi", "240") for seed in range(12)]
+    seconds = time.monotonic() - start
+    print(f"a dozen pages of 4 million pixels took {seconds:.2f} s")
+    assert seconds < 10 and len(set(pages)) == 12
+
+
+def check_the_smallest_and_largest_pages():
+    # At 51 dpi, a row's last byte has spare pixels.
+    for dpi in [50, 51, 1200]:
+        width, _ = decode(make(LONG_CLUE, "--dpi", str(dpi)))
+        assert width == 10 * dpi
+
+
+check_the_letters_can_be_seen()
+check_a_page_can_be_made_again()
+check_a_dozen_pages_take_seconds()
+check_the_smallest_and_largest_pages()
