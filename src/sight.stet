@@ -13,6 +13,27 @@ pub fn right_pixel(column: Size, separation: Separation) -> Int {
   column + (Int(separation) + 1) / 2
 }
 
+// The slow line-of-sight check, which claims use as the meaning of "visible". An eye sees a point
+// if its pixel is on the paper, and the line from there to the point stays in front of the scene at
+// every depth on the way.
+pub spec fn is_visible(separations: [Separation], column: Int) -> Bool {
+  0 <= column < separations.size
+    and left_eye_sees(separations, column)
+    and right_eye_sees(separations, column)
+}
+
+// The lines from the two eyes close in on the point, each by half a column for a step of depth.
+spec fn left_eye_sees(separations: [Separation], column: Int) -> Bool {
+  pixel = column - separations[column] / 2
+  pixel >= 0 and every depth in 0..separations[column] { depth < separations[pixel + depth / 2] }
+}
+
+spec fn right_eye_sees(separations: [Separation], column: Int) -> Bool {
+  pixel = column - separations[column] / 2 + separations[column]
+  pixel < separations.size
+    and every depth in 0..separations[column] { depth < separations[pixel - (depth + 1) / 2] }
+}
+
 // Sets visible[column] to whether both eyes see that column's point.
 //
 // No line of sight has to be followed. A point is hidden from the left eye just when some point to
@@ -20,9 +41,17 @@ pub fn right_pixel(column: Size, separation: Separation) -> Int {
 // direction is enough. Each sweep starts just off the paper, which rules out the pixels there.
 pub fn mark_visible(separations: [Separation], edit visible: [Bool]) {
   require visible.size == separations.size
+  claim every column in 0..separations.size { visible[column] == is_visible(separations, column) }
 
   var covered_to = -1
   for column, separation in separations {
+    invariant every done in 0..column { visible[done] == left_eye_sees(separations, done) }
+    invariant every done in 0..column { left_pixel(done, separations[done]) <= covered_to }
+    invariant covered_to >= -1
+    invariant covered_to == -1
+      or any done in 0..column { left_pixel(done, separations[done]) == covered_to }
+
+    proof left_rule(separations, column)
     pixel = left_pixel(column, separation)
     visible[column] = pixel > covered_to
     covered_to = max(covered_to, pixel)
@@ -30,8 +59,66 @@ pub fn mark_visible(separations: [Separation], edit visible: [Bool]) {
 
   var covered_from: Int = separations.size
   for column, separation in reverse separations {
+    invariant every rest in 0..column { visible[rest] == left_eye_sees(separations, rest) }
+    invariant every done in column..separations.size {
+      visible[done] == is_visible(separations, done)
+    }
+
+    invariant every done in column..separations.size {
+      right_pixel(done, separations[done]) >= covered_from
+    }
+
+    invariant covered_from <= separations.size
+    invariant covered_from == separations.size or any done in column..separations.size {
+      right_pixel(done, separations[done]) == covered_from
+    }
+
+    proof right_rule(separations, column)
     pixel = right_pixel(column, separation)
     visible[column] = visible[column] & (pixel < covered_from)
     covered_from = min(covered_from, pixel)
   }
+}
+
+// The left eye sees a point just when its pixel is on the paper, and beyond those of all the points
+// to its left.
+proof fn left_rule(separations: [Separation], column: Size) {
+  require column < separations.size
+
+  spec pixel = left_pixel(column, separations[column])
+  claim left_eye_sees(separations, column)
+    == (pixel >= 0 and every other in 0..column { left_pixel(other, separations[other]) < pixel })
+
+  if left_eye_sees(separations, column) {
+    prove every other in 0..column { left_pixel(other, separations[other]) < pixel } by {
+      // This is the greatest depth at which the line of sight is in the other column.
+      spec depth = 2 * (other - pixel) + 1
+      prove if other >= pixel { depth < separations[pixel + depth / 2] }
+    }
+  }
+}
+
+proof fn right_rule(separations: [Separation], column: Size) {
+  require column < separations.size
+
+  spec pixel = right_pixel(column, separations[column])
+  claim right_eye_sees(separations, column)
+    == (pixel < separations.size and every other in column + 1..separations.size {
+      right_pixel(other, separations[other]) > pixel
+    })
+
+  if right_eye_sees(separations, column) {
+    prove every other in column + 1..separations.size {
+      right_pixel(other, separations[other]) > pixel
+    } by {
+      spec depth = 2 * (pixel - other)
+      if other <= pixel { right_line_is_clear_at(separations, column, depth) }
+    }
+  }
+}
+
+proof fn right_line_is_clear_at(separations: [Separation], column: Size, depth: Int) {
+  require column < separations.size, right_eye_sees(separations, column)
+  require 0 <= depth < separations[column]
+  claim depth < separations[right_pixel(column, separations[column]) - (depth + 1) / 2]
 }
