@@ -80,6 +80,18 @@ pub fn mark_visible(separations: [Separation], edit visible: [Bool]) {
   }
 }
 
+// No visible point shares its right pixel with a later point, or crosses it.
+pub proof fn right_pixels_are_in_order(separations: [Separation], later: Size) {
+  require later < separations.size
+  claim every column in 0..later {
+    if is_visible(separations, column) {
+      right_pixel(column, separations[column]) < right_pixel(later, separations[later])
+    }
+  } by {
+    right_rule(separations, column)
+  }
+}
+
 // The left eye sees a point just when its pixel is on the paper, and beyond those of all the points
 // to its left.
 proof fn left_rule(separations: [Separation], column: Size) {
