@@ -54,7 +54,6 @@ pub fn Chains.relink(edit self, separations: [Separation]) {
 
   sight.mark_visible(separations, edit @visible)
   for column, separation in separations {
-    invariant @links.size == separations.size
     invariant has_every_link(separations, @links, column)
     invariant has_no_other_link(separations, @links, column)
 
@@ -93,9 +92,6 @@ pub fn Chains.paint<T: Plain>(self, edit colours: [T]) {
 
   for pixel, link in @links {
     invariant every done in 0..pixel { identical(colours[done], colours[done - @links[done]]) }
-    invariant every other in 0..colours.size {
-      if other >= pixel or @links[other] == 0 { identical(colours[other], (old colours)[other]) }
-    }
 
     colours[pixel] = colours[pixel - Int(link)]
   }

@@ -45,6 +45,7 @@ pub fn mark_visible(separations: [Separation], edit visible: [Bool]) {
 
   var covered_to = -1
   for column, separation in separations {
+    // The first sweep settles what the left eye sees.
     invariant every done in 0..column { visible[done] == left_eye_sees(separations, done) }
     invariant every done in 0..column { left_pixel(done, separations[done]) <= covered_to }
     invariant covered_to >= -1
@@ -60,6 +61,8 @@ pub fn mark_visible(separations: [Separation], edit visible: [Bool]) {
   var covered_from: Int = separations.size
   for column, separation in reverse separations {
     invariant every rest in 0..column { visible[rest] == left_eye_sees(separations, rest) }
+
+    // The second keeps only those points that the right eye sees too.
     invariant every done in column..separations.size {
       visible[done] == is_visible(separations, done)
     }
