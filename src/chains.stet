@@ -68,6 +68,7 @@ fn add_link(edit links: [u16], right: Size, separation: Separation) {
   // Adding a link never breaks an earlier one.
   proved require right < links.size and links[right] == 0
   claim every pixel, link in old links { link == 0 or links[pixel] == link }
+  claim links[right] == separation
 
   links[right] = separation
 }

@@ -10,6 +10,9 @@ pub type Separation = u16 where it >= 1
 pub fn left_pixel(column: Size, separation: Separation) -> Int { column - Int(separation) / 2 }
 
 pub fn right_pixel(column: Size, separation: Separation) -> Int {
+  claim result - left_pixel(column, separation) == separation
+  claim 0 <= (result - column) - (column - left_pixel(column, separation)) <= 1
+
   column + (Int(separation) + 1) / 2
 }
 
