@@ -13,3 +13,13 @@
 5. The same clue and seed always give the same picture.
 6. My whole clue is on the page, large enough to read, or I'm told why it can't be.
 7. A bigger page doesn't fill my memory, and a dozen pages take seconds.
+
+## Other rules
+- A line of sight that grazes a nearer point, so that both would share a pixel, is blocked.
+- The white strip with the guide dots isn't part of the scene, and has no pairs.
+- Letters are from 16 to 70 mm tall. A word is never split, so one that can't fit a line is refused.
+- Blank lines and extra spaces in a clue take no room.
+- Curly quotes and long dashes are drawn as plain ones.
+- The speckles depend on the clue exactly as it was typed, as well as on the seed, so two clues don't
+  share a pattern.
+- The file doesn't hold the clue as text.
