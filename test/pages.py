@@ -80,6 +80,17 @@ def check_a_page_can_be_made_again():
     assert digest == "84e2757c3e37784a645a06d8f1682f1a30887dc2ff2135aea548d97bdbb16ca0", digest
 
 
+def check_many_pages_can_be_made_again():
+    # The hash is of the pages that the first, untuned version made.
+    clues = ["ABCDEFGHIJKLM NOPQRSTUVWXYZ", "0123456789 .,:;!?'\"-+=/()<>", "W", LONG_CLUE]
+    digest = hashlib.sha256()
+    for dpi in [50, 51, 54, 55, 72, 127, 200, 254, 300, 333, 600, 945, 1200]:
+        for clue in clues:
+            digest.update(make(clue, "--seed", str(dpi**6), "--dpi", str(dpi)))
+    expected = "9d6d23c22b792c979916617bc3b40b2d8b62dbcf4c565c486f59c5235a44751e"
+    assert digest.hexdigest() == expected, digest.hexdigest()
+
+
 def check_a_dozen_pages_take_seconds():
     start = time.monotonic()
     pages = [make(LONG_CLUE, "--seed", str(seed), "--dpi", "240") for seed in range(12)]
@@ -97,5 +108,6 @@ def check_the_smallest_and_largest_pages():
 
 check_the_letters_can_be_seen()
 check_a_page_can_be_made_again()
+check_many_pages_can_be_made_again()
 check_a_dozen_pages_take_seconds()
 check_the_smallest_and_largest_pages()
