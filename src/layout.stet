@@ -38,41 +38,42 @@ Refusal is Shown {
   }
 }
 
-// Glyphs that stand side by side, as a word or a line. Each is paired with its distance from the
-// run's left end.
-type Run { glyphs: List<(Int, Glyph)> = [], width: Int = 0 }
+// Widths are in the font's units.
+type Word { text: Str, width: Int, starts_line: Bool }
 
-fn Run.add(edit self, other: Run, gap: Int) {
-  start = if @glyphs.is_empty() { 0 } else { @width + gap }
-  for (offset, glyph) in other.glyphs { @glyphs.push((start + offset, glyph)) }
-  @width = start + other.width
-}
+// A line has the words from `first` up to `end`.
+type Line { first: Size, end: Size, width: Int }
 
 // A line break in the clue starts a new line on the page.
 pub fn lay_out(clue: Str) -> Lettering fails Refusal {
-  paragraphs = clue.lines().map(line => line.words().map(word => spell(word)))
-  if paragraphs.all(words => words.is_empty()) { fail :blank }
+  var words = List<Word>()
+  for line in clue.lines() {
+    before = words.size
+    for text in line.words() {
+      words.push(Word { text, width: measure(text), starts_line: words.size == before })
+    }
+  }
+
+  if words.is_empty() { fail :blank }
 
   for scale in reverse smallest_scale..=largest_scale {
-    lines = wrap(paragraphs, scale)
-    is_narrow_enough = lines.all(line => fits(line.width, scale, box_width))
-    if is_narrow_enough and fits(height(lines.size), scale, box_height) {
-      return place(lines, scale)
-    }
+    lines = wrap(words, scale) else continue
+    return place(words, lines, scale)
   }
 
   fail :long_clue
 }
 
-fn spell(word: Str) -> Run fails Refusal {
-  var run = Run {}
-  for character in word.chars {
-    glyph = font.glyph(character) else fail :no_glyph(character)
-    run.add(Run { glyphs: [(0, glyph)], width: glyph.width }, letter_gap)
-  }
+fn glyph_for(character: Char) -> Glyph fails Refusal {
+  font.glyph(character) else fail :no_glyph(character)
+}
 
-  if not fits(run.width, smallest_scale, box_width) { fail :long_word(word) }
-  run
+fn measure(word: Str) -> Int fails Refusal {
+  var width = -letter_gap
+  for character in word.chars { width += letter_gap + glyph_for(character).width }
+
+  if not fits(width, smallest_scale, box_width) { fail :long_word(word) }
+  width
 }
 
 // Whether strokes that span this many of the font's units keep their ink within `room` millimetres.
@@ -80,38 +81,49 @@ fn fits(span: Int, scale: Int, room: Int) -> Bool { (span + pen_width) * scale <
 
 fn height(line_count: Size) -> Int { line_count * (font.cap_height + line_gap) - line_gap }
 
-// Puts as many words on each line as fit. A word that's too wide gets a line to itself.
-fn wrap(paragraphs: [List<Run>], scale: Int) -> List<Run> {
-  var lines = List<Run>()
-  for words in paragraphs {
-    for at, word in words {
-      if at > 0
-          and edit lines.last() is some(line)
-          and fits(line.width + word_gap + word.width, scale, box_width) {
-        line.add(word, word_gap)
-      } else {
-        lines.push(word)
-      }
+// Puts as many words on each line as fit. Returns none if a word is too wide for the page, or the
+// lines are too many.
+fn wrap(words: [Word], scale: Int) -> List<Line>? {
+  var lines = List<Line>()
+  for at, word in words {
+    if not word.starts_line
+        and edit lines.last() is some(line)
+        and fits(line.width + word_gap + word.width, scale, box_width) {
+      line.end = at + 1
+      line.width += word_gap + word.width
+    } else if fits(word.width, scale, box_width)
+        and fits(height(lines.size + 1), scale, box_height) {
+      lines.push(Line { first: at, end: at + 1, width: word.width })
+    } else {
+      return none
     }
   }
 
   lines
 }
 
-fn place(lines: [Run], scale: Int) -> Lettering {
+fn place(words: [Word], lines: [Line], scale: Int) -> Lettering fails Refusal {
   unit = F64(scale) / 10.0
   var strokes = List<PenStroke>()
   for number, line in lines {
     top = F64(number * (font.cap_height + line_gap)) - F64(height(lines.size)) / 2.0
-    for (offset, glyph) in line.glyphs {
-      left = F64(offset) - F64(line.width) / 2.0
-      corner = Spot { x: box_centre.x + left * unit, y: box_centre.y + top * unit }
-      for stroke in glyph.strokes {
-        strokes.push(PenStroke {
-          from: on_page(stroke.from, corner, unit),
-          to: on_page(stroke.to, corner, unit),
-        })
+    var offset = 0
+    for word in words[line.first..line.end] {
+      for character in word.text.chars {
+        glyph = glyph_for(character)
+        left = F64(offset) - F64(line.width) / 2.0
+        corner = Spot { x: box_centre.x + left * unit, y: box_centre.y + top * unit }
+        for stroke in glyph.strokes {
+          strokes.push(PenStroke {
+            from: on_page(stroke.from, corner, unit),
+            to: on_page(stroke.to, corner, unit),
+          })
+        }
+
+        offset += glyph.width + letter_gap
       }
+
+      offset += word_gap - letter_gap
     }
   }
 

@@ -57,3 +57,94 @@ test "every stroke of an accepted clue is drawn, where both eyes can see it" (pi
     }
   }
 }
+
+// The plain version wraps whole copies of the glyphs, at every scale.
+//
+// Glyphs that stand side by side, as a word or a line. Each is paired with its distance from the
+// run's left end.
+type Run { glyphs: List<(Int, Glyph)> = [], width: Int = 0 }
+
+fn Run.add(edit self, other: Run, gap: Int) {
+  start = if @glyphs.is_empty() { 0 } else { @width + gap }
+  for (offset, glyph) in other.glyphs { @glyphs.push((start + offset, glyph)) }
+  @width = start + other.width
+}
+
+// A line break in the clue starts a new line on the page.
+fn plain_lay_out(clue: Str) -> Lettering fails Refusal {
+  paragraphs = clue.lines().map(line => line.words().map(word => plain_spell(word)))
+  if paragraphs.all(words => words.is_empty()) { fail :blank }
+
+  for scale in reverse smallest_scale..=largest_scale {
+    lines = plain_wrap(paragraphs, scale)
+    is_narrow_enough = lines.all(line => fits(line.width, scale, box_width))
+    if is_narrow_enough and fits(height(lines.size), scale, box_height) {
+      return plain_place(lines, scale)
+    }
+  }
+
+  fail :long_clue
+}
+
+fn plain_spell(word: Str) -> Run fails Refusal {
+  var run = Run {}
+  for character in word.chars {
+    glyph = font.glyph(character) else fail :no_glyph(character)
+    run.add(Run { glyphs: [(0, glyph)], width: glyph.width }, letter_gap)
+  }
+
+  if not fits(run.width, smallest_scale, box_width) { fail :long_word(word) }
+  run
+}
+
+// Puts as many words on each line as fit. A word that's too wide gets a line to itself.
+fn plain_wrap(paragraphs: [List<Run>], scale: Int) -> List<Run> {
+  var lines = List<Run>()
+  for words in paragraphs {
+    for at, word in words {
+      if at > 0
+          and edit lines.last() is some(line)
+          and fits(line.width + word_gap + word.width, scale, box_width) {
+        line.add(word, word_gap)
+      } else {
+        lines.push(word)
+      }
+    }
+  }
+
+  lines
+}
+
+fn plain_place(lines: [Run], scale: Int) -> Lettering {
+  unit = F64(scale) / 10.0
+  var strokes = List<PenStroke>()
+  for number, line in lines {
+    top = F64(number * (font.cap_height + line_gap)) - F64(height(lines.size)) / 2.0
+    for (offset, glyph) in line.glyphs {
+      left = F64(offset) - F64(line.width) / 2.0
+      corner = Spot { x: box_centre.x + left * unit, y: box_centre.y + top * unit }
+      for stroke in glyph.strokes {
+        strokes.push(PenStroke {
+          from: on_page(stroke.from, corner, unit),
+          to: on_page(stroke.to, corner, unit),
+        })
+      }
+    }
+  }
+
+  Lettering { pen_radius: F64(pen_width) / 2.0 * unit, strokes }
+}
+
+test "a clue is laid out or refused as the plain version does it" (pieces: List<Piece>, end: u8) {
+  clue = pieces.map(piece => piece.text).join("") + (if end % 8 == 0 { "é" } else { "" })
+  expected = plain_lay_out(clue) catch refusal {
+    _ = lay_out(clue) catch other {
+      expect other == refusal
+      return
+    }
+
+    panic("the clue wasn't refused")
+  }
+
+  expect lay_out(clue) == expected
+}
