@@ -27,7 +27,7 @@ fn main() -> u8 {
 
   format = sheet.format
   io.save_or_print(options.out.path(), add => {
-    png_writer.write(format, (y, edit colours) => sheet.draw_row(y, edit colours), add)
+    png_writer.write(format, (y, edit packed) => sheet.draw_row(y, edit packed), add)
   }) catch e {
     return io.report(exit_not_written, "stereogram: couldn't write the picture: {e}")
   }

@@ -1,17 +1,18 @@
 // Draws a clue's page, a row at a time.
 import crc
-import random
+import ./blocks { lanes }
 import ./chains { Chains }
 import ./depth_map
 import ./geometry { Dpi, Relief, letter_relief }
 import ./layout { Lettering }
-import ./png_writer { Colour, Format, Palette }
+import ./png_writer { Format, Palette }
 import ./sight { Separation }
+import ./speckles
 
 // Black, white, sea blue and gold. Two are dark and two are light, so a grey print works too.
 const palette: Palette = [[0, 0, 0], [255, 255, 255], [0, 80, 160], [255, 200, 40]]
-const black: Colour = 0
-const white: Colour = 1
+const black: u8 = 0
+const white: u8 = 1
 
 // A white strip above the speckles holds two dots. These are in millimetres.
 const guide_height = 12
@@ -27,6 +28,8 @@ pub type Page {
   reliefs: List<Relief>,
   separations: List<Separation>,
   chains: Chains,
+  noise: List<u8>,
+  colours: List<u8>,
 }
 
 pub fn Page.new(clue: Str, seed: u64, dpi: Dpi) -> Page fails layout.Refusal {
@@ -47,25 +50,28 @@ pub fn Page.new(clue: Str, seed: u64, dpi: Dpi) -> Page fails layout.Refusal {
     reliefs: List.filled(width, 0),
     separations: List.filled(width, 1),
     chains: Chains.new(),
+    noise: List.filled(width.round_up(lanes) / 4, 0),
+    colours: List.filled(width.round_up(lanes), 0),
   }
 }
 
-// Fills in row number `y`, which doesn't depend on any that were drawn before it.
-pub fn Page.draw_row(edit self, y: Size, edit colours: [Colour]) {
+// Packs row number `y`, which doesn't depend on any that were drawn before it.
+pub fn Page.draw_row(edit self, y: Size, edit packed: [u8]) {
   if y < geometry.pixels(guide_height, @format.dpi) {
-    draw_guide_row(y, @format.dpi, edit colours)
-    return
+    draw_guide_row(y, @format.dpi, edit @colours[..@format.width])
+  } else {
+    depth_map.draw_row(@lettering, y, @format.dpi, edit @reliefs)
+    look_up(@reliefs, @separation_by_relief, edit @separations)
+    @chains.relink(@separations)
+    speckles.fill_with_noise(@noise_seed, y, edit @noise, edit @colours)
+    @chains.paint(edit @colours[..@format.width])
   }
 
-  depth_map.draw_row(@lettering, y, @format.dpi, edit @reliefs)
-  look_up(@reliefs, @separation_by_relief, edit @separations)
-  @chains.relink(@separations)
-  fill_with_noise(@noise_seed, y, edit colours)
-  @chains.paint(edit colours)
+  speckles.pack(@colours, edit packed)
 }
 
 // The dots are as far apart as the wall's pairs, so a reader who sees three is looking at the wall.
-fn draw_guide_row(y: Size, dpi: Dpi, edit colours: [Colour]) {
+fn draw_guide_row(y: Size, dpi: Dpi, edit colours: [u8]) {
   colours.fill(white)
   radius = geometry.pixels(guide_dot_radius, dpi)
   dy = y - geometry.pixels(guide_height, dpi) / 2
@@ -87,13 +93,4 @@ fn look_up(
   require separations.size == reliefs.size
 
   for x, relief in reliefs { separations[x] = separation_by_relief[relief] }
-}
-
-// Each random word colours 32 pixels.
-simd fn fill_with_noise(seed: u64, y: Size, edit colours: [Colour]) {
-  var rng = random.stream(seed, y)
-  for start in 0..colours.size by 32 {
-    bits = rng.next()
-    for at in 0..min(32, colours.size - start) { colours[start + at] = u8((bits >> (2 * at)) & 3) }
-  }
 }

@@ -1,19 +1,19 @@
 import ./plain
 
-fn row(edit page: Page, y: Size) -> List<Colour> {
-  var colours: List<Colour> = List.filled(page.format.width, 0)
-  page.draw_row(y, edit colours)
-  colours
+fn row(edit page: Page, y: Size) -> List<u8> {
+  var packed = List.filled(page.format.width.ceil_div(4).round_up(lanes), u8(255))
+  page.draw_row(y, edit packed)
+  plain.unpacked(packed, page.format.width)
 }
 
-fn rows(clue: Str, seed: u64) -> List<List<Colour>> {
-  var page = Page.new(clue, seed, 50), all = List<List<Colour>>()
+fn rows(clue: Str, seed: u64) -> List<List<u8>> {
+  var page = Page.new(clue, seed, 50), all = List<List<u8>>()
   for y in 0..page.format.height { all.push(row(edit page, y)) }
   all
 }
 
 // Returns the share of pixels in which two pictures agree, below the guide dots.
-fn likeness(a: [List<Colour>], b: [List<Colour>]) -> F64 {
+fn likeness(a: [List<u8>], b: [List<u8>]) -> F64 {
   var same = 0, total = 0
   for y in 30..a.size {
     for x, colour in a[y] { same += Int(colour == b[y][x]) }
@@ -31,10 +31,8 @@ test "real rows are coloured as the plain version colours them" {
     depth_map.draw_row(page.lettering, y, dpi, edit reliefs)
     separations = reliefs.map(relief => geometry.separation(relief, dpi))
 
-    var noise: List<Colour> = List.filled(page.format.width, 0)
-    fill_with_noise(page.noise_seed, y, edit noise)
-    expected = plain.painted(separations, noise.map(colour => u8(colour)))
-    expect row(edit page, y).map(colour => u8(colour)) == expected
+    noise = plain.noise(page.noise_seed, y, page.format.width)
+    expect row(edit page, y) == plain.painted(separations, noise)
   }
 }
 

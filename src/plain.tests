@@ -1,5 +1,6 @@
 // Slow and obvious versions of the rules, for tests to compare with. They call none of the real
 // code.
+import random
 import ./sight { Separation }
 
 // Generated rows use small separations, so that most pairs are on the paper and many compete.
@@ -50,4 +51,26 @@ pub fn painted(separations: [Separation], noise: [u8]) -> List<u8> {
   }
 
   firsts.map(first => noise[first])
+}
+
+// Each random word colours 32 pixels.
+pub fn noise(seed: u64, y: Size, width: Size) -> List<u8> {
+  var rng = random.stream(seed, y), colours = List<u8>()
+  for start in 0..width by 32 {
+    bits = rng.next()
+    for at in 0..min(32, width - start) { colours.push(u8((bits >> (2 * at)) & 3)) }
+  }
+
+  colours
+}
+
+// Puts four pixels in each byte, with the leftmost in the highest bits.
+pub fn packed(colours: [u8]) -> List<u8> {
+  var bytes = List.filled(colours.size.ceil_div(4), u8(0))
+  for x, colour in colours { bytes[x / 4] |= colour << (6 - 2 * (x % 4)) }
+  bytes
+}
+
+pub fn unpacked(bytes: [u8], width: Size) -> List<u8> {
+  List.filled_by(width, x => (bytes[x / 4] >> (6 - 2 * (x % 4))) & 3)
 }

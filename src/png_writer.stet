@@ -4,10 +4,8 @@
 // it finds little to save in noise: each row is one stored deflate block, in an IDAT chunk of its
 // own.
 import crc
+import ./blocks { lanes }
 import ./geometry { Dpi }
-
-// A position in the palette.
-pub type Colour = u8 where it < 4
 
 // Red, green and blue for each colour.
 pub type Palette = [[u8; 3]; 4]
@@ -20,36 +18,51 @@ pub data Format { width: Side, height: Side, dpi: Dpi, palette: Palette }
 const signature: [u8; 8] = [0x89, 'P', 'N', 'G', '\r', '\n', 0x1a, '\n']
 const zlib_header: [u8; 2] = [0x78, 0x01]
 
+// A row's chunk starts with its size, its kind, the block's header and a filter byte, which is 0
+// for none. Its pixels are kept on a block's boundary, which is where vectors work best.
+const pixels_at = lanes
+const deflate_at = pixels_at - 6
+
 // Calls draw_row for each row from the top, and passes its bytes to `add` before it asks for the
-// next.
-pub fn write<E>(format: Format, draw_row: fn(Size, edit [Colour]), add: fn([u8]) fails E) fails E {
+// next. draw_row packs four pixels into each byte, with the leftmost in the highest bits. It's
+// given a whole number of blocks, and whatever it puts beyond the last pixel is ignored.
+pub fn write<E>(format: Format, draw_row: fn(Size, edit [u8]), add: fn([u8]) fails E) fails E {
   add(header(format))
 
-  // The spare pixels fill out the last byte.
-  var colours: List<Colour> = List.filled(format.width.round_up(4), 0)
+  row_size = format.width.ceil_div(4)
+  row_end = pixels_at + row_size
+  blocks_end = row_end.round_up(lanes)
+  last_byte_mask = u8(255) <<% (2 * (4 * row_size - format.width))
 
-  // A scanline's first byte is its filter, which stays 0 for none.
-  var scanline = List.filled(1 + colours.size / 4, u8(0))
-  var checksum = Adler32 {}, block = List<u8>(), chunk = List<u8>()
+  // There's room at the end for both checksums.
+  var chunk = List.filled(blocks_end + lanes, u8(0)), checksum = Adler32 {}
+  chunk.store_le16(deflate_at + 1, u16(1 + row_size))
+  chunk.store_le16(deflate_at + 3, ~u16(1 + row_size))
   for y in 0..format.height {
-    draw_row(y, edit colours[..format.width])
-    pack(colours, edit scanline[1..])
-    checksum.add(scanline)
+    draw_row(y, edit chunk[pixels_at..blocks_end])
+    chunk[row_end - 1] &= last_byte_mask
+    blocks.store(edit chunk, row_end, [0; lanes])
+    checksum.add_scanline(chunk[pixels_at..blocks_end], row_size)
 
-    is_last = y == format.height - 1
-    block.clear()
-    if y == 0 { block.extend(zlib_header) }
-    block.push(if is_last { 1 } else { 0 })
-    block.put_le16(u16(scanline.size))
-    block.put_le16(~u16(scanline.size))
-    block.extend(scanline)
-    if is_last { block.put_be32(checksum.value()) }
+    var start = deflate_at, end = row_end
+    if y == 0 {
+      start -= zlib_header.size
+      chunk[start..deflate_at].copy_from(zlib_header)
+    }
 
-    chunk.clear()
-    put_chunk(edit chunk, "IDAT", block)
-    if is_last { put_chunk(edit chunk, "IEND", []) }
-    add(chunk)
+    if y == format.height - 1 {
+      chunk[deflate_at] = 1
+      chunk.store_be32(end, checksum.value())
+      end += 4
+    }
+
+    seal_chunk("IDAT", edit chunk[start - 8..end + 4])
+    add(chunk[start - 8..end + 4])
   }
+
+  var ending = List<u8>()
+  put_chunk(edit ending, "IEND", [])
+  add(ending)
 }
 
 fn header(format: Format) -> List<u8> {
@@ -72,22 +85,20 @@ fn header(format: Format) -> List<u8> {
 }
 
 fn put_chunk(edit bytes: List<u8>, kind: [u8], contents: [u8]) {
-  bytes.put_be32(u32(contents.size))
-  bytes.extend(kind)
+  start = bytes.size
+  bytes.grow_by(8, 0)
   bytes.extend(contents)
-  bytes.put_be32(crc.crc32(crc.crc32(0, kind), contents))
+  bytes.grow_by(4, 0)
+  seal_chunk(kind, edit bytes[start..])
 }
 
-// Puts four pixels in each byte, with the leftmost in the highest bits.
-simd fn pack(colours: [Colour], edit packed: [u8]) {
-  require colours.size == 4 * packed.size
+// Fills in the size and kind that come before a chunk's contents, and the checksum after them.
+inline fn seal_chunk(kind: [u8], edit chunk: [u8]) {
+  require kind.size == 4, chunk.size >= 12
 
-  for at in 0..packed.size {
-    packed[at] = colours[4 * at] * 64
-      + colours[4 * at + 1] * 16
-      + colours[4 * at + 2] * 4
-      + colours[4 * at + 3]
-  }
+  chunk.store_be32(0, u32(chunk.size - 12))
+  chunk[4..8].copy_from(kind)
+  chunk.store_be32(chunk.size - 4, crc.crc32(0, chunk[4..chunk.size - 4]))
 }
 
 // The checksum that ends a zlib stream.
@@ -95,18 +106,52 @@ type Adler32 { sum: u16 = 1, sum_of_sums: u16 = 0 }
 
 const adler_modulus = 65521
 
-fn Adler32.add(edit self, bytes: [u8]) {
+// Adds a filter byte of 0, and then the first `size` bytes of `padded`. The rest must be zeros.
+simd fn Adler32.add_scanline(edit self, padded: [u8], size: Size) {
   // The sums of so few bytes can't overflow, so they only have to be reduced at the end.
-  require bytes.size <= 65535
+  require size <= padded.size <= 65536, padded.size % lanes == 0
 
-  var sum = Int(@sum), sum_of_sums = Int(@sum_of_sums)
-  for byte in bytes {
-    sum += byte
-    sum_of_sums += sum
+  var sum = Int(@sum), sum_of_sums = Int(@sum_of_sums) + Int(@sum)
+  for start in 0..padded.size by longest_piece {
+    piece = padded[start..min(start + longest_piece, padded.size)]
+    (total, weighted) = sums(piece)
+    sum_of_sums += piece.size * sum + weighted
+    sum += total
   }
 
+  // Each zero of the padding added the last sum once more.
+  @sum_of_sums = u16((sum_of_sums - (padded.size - size) * sum) % adler_modulus)
   @sum = u16(sum % adler_modulus)
-  @sum_of_sums = u16(sum_of_sums % adler_modulus)
+}
+
+// With 16 blocks, a lane of `earlier` reaches at most 2 * 255 * (1 + 2 + ... + 15), which is
+// 61,200.
+const longest_piece = 16 * lanes
+
+// Returns the sum of the bytes, and their sum if the last counts once, the one before it twice, and
+// so on.
+inline fn sums(piece: [u8]) -> (u32, u32) {
+  require piece.size <= longest_piece, piece.size % lanes == 0
+
+  var evens = [u16(0); 32], odds = [u16(0); 32], earlier = [u16(0); 32]
+  for at in 0..piece.size / lanes {
+    block = blocks.load(piece, lanes * at)
+    for k in 0..32 {
+      pair = block.load_le16(2 * k)
+      earlier[k] = earlier[k] +% evens[k] +% odds[k]
+      evens[k] = evens[k] +% (pair & 255)
+      odds[k] = odds[k] +% (pair >> 8)
+    }
+  }
+
+  var total: u32 = 0, weighted: u32 = 0
+  for k in 0..32 {
+    both = u32(evens[k] +% odds[k])
+    total = total +% both
+    weighted = weighted +% (lanes * u32(earlier[k]) + u32(lanes - 1 - 2 * k) * both + u32(evens[k]))
+  }
+
+  (total, weighted)
 }
 
 fn Adler32.value(self) -> u32 { (u32(@sum_of_sums) << 16) | u32(@sum) }

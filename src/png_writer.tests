@@ -1,16 +1,18 @@
 import codec
+import ./plain
 
 const palette: Palette = [[0, 1, 2], [3, 4, 5], [6, 7, 8], [9, 10, 11]]
 
-fn draw_stripes(y: Size, edit colours: [Colour]) {
-  for x in 0..colours.size { colours[x] = u8((x + y) % 4) }
+// It goes on past the end of the row, as it may.
+fn draw_stripes(y: Size, edit packed: [u8]) {
+  packed.copy_from(plain.packed(List.filled_by(4 * packed.size, x => u8((x + y) % 4))))
 }
 
 // The checksums here are from Python's zlib.
 test "a small picture, chunk by chunk" {
   var bytes = List<u8>()
   format = Format { width: 5, height: 2, dpi: 100, palette }
-  write(format, (y, edit colours) => draw_stripes(y, edit colours), piece => bytes.extend(piece))
+  write(format, (y, edit packed) => draw_stripes(y, edit packed), piece => bytes.extend(piece))
   expected = [
     "89504e470d0a1a0a",
     "0000000d4948445200000005000000020203000000ed04fece",
@@ -31,7 +33,7 @@ test "each row is written before the next is drawn, and a failed write stops the
   format = Format { width: 8, height: 100, dpi: 100, palette }
   expect write(
     format,
-    (_, edit _colours) => { drawn += 1 },
+    (_, edit _packed) => { drawn += 1 },
     _ => {
       writes += 1
       if writes == 4 { fail Full {} }
@@ -42,12 +44,36 @@ test "each row is written before the next is drawn, and a failed write stops the
   expect drawn == 3
 }
 
-test "Adler-32 gives the known answers" {
-  var short = Adler32 {}, long = Adler32 {}
-  short.add("Wiki")
-  short.add("pedia")
-  expect short.value() == 0x11e60398
+fn plain_adler32(bytes: [u8]) -> u32 {
+  var sum = 1, sum_of_sums = 0
+  for byte in bytes {
+    sum = (sum + byte) % 65521
+    sum_of_sums = (sum_of_sums + sum) % 65521
+  }
 
-  for _ in 0..2 { long.add(List.filled(65535, u8(255))) }
-  expect long.value() == 0x94951be5
+  u32(sum_of_sums * 65536 + sum)
+}
+
+test "Adler-32 gives the known answers" {
+  expect plain_adler32("Wikipedia") == 0x11e60398
+  expect plain_adler32(List.filled(2 * 65535, u8(255))) == 0x94951be5
+}
+
+fn expect_plain_checksum(rows: [List<u8>]) {
+  var checksum = Adler32 {}, stream = List<u8>()
+  for row in rows {
+    checksum.add_scanline(row + List.filled(row.size.round_up(lanes) - row.size, u8(0)), row.size)
+    stream.push(0)
+    stream.extend(row)
+  }
+
+  expect checksum.value() == plain_adler32(stream)
+}
+
+test "the checksum of any rows is the plain one" (rows: List<List<u8>>) {
+  expect_plain_checksum(rows)
+}
+
+test "so is that of long rows of the largest byte" {
+  expect_plain_checksum(List.filled(8, List.filled(each(64, 750, 16383, 16384), u8(255))))
 }

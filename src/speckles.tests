@@ -1,0 +1,15 @@
+import ./plain
+
+test "the noise is the plain version's" (seed: u64, y: u16, count: u8) {
+  width = lanes * Int(count % 8)
+  var scratch = List.filled(width / 4, u8(255)), colours = List.filled(width, u8(255))
+  fill_with_noise(seed, y, edit scratch, edit colours)
+  expect colours == plain.noise(seed, y, width)
+}
+
+test "any four colours are packed from the highest bits down" {
+  colours = List.filled_by(1024, x => u8(((x / 4) >> (6 - 2 * (x % 4))) & 3))
+  var packed = List.filled(256, u8(0))
+  pack(colours, edit packed)
+  expect packed == List.filled_by(256, byte => u8(byte))
+}
