@@ -1,99 +1,297 @@
 // Links the visible pairs of one row into chains, and gives each chain one colour.
 //
-// From left to right, each visible pair's right pixel lies beyond that of every pair before it. So
-// a new link always adds an unlinked pixel to the end of a chain, and chains never have to be
-// merged or relinked.
+// No two visible pairs share a right pixel. So each pixel has at most one link, to a pixel on its
+// left, and chains never have to be merged or relinked.
+//
+// The links are found a block at a time, and only near the points that differ from the last row's.
+import masks
+import ./blocks { Block, lanes, load, store }
+import ./geometry { Relief, letter_relief }
 import ./sight { Separation, is_visible, left_pixel, right_pixel }
+
+// A point's lift is how much smaller its separation is than the wall's. With lifts up to this, all
+// the numbers below fit in a byte. The letters' is 82 at 1200 dpi.
+const largest_lift = 120
+type Lift = Int where 0 <= it <= largest_lift
+
+// The lists have this many columns of bare wall before the paper, and a block of it afterward.
+const margin = 2 * lanes
+
+const unlinked = 255
 
 // The chains of one row. It's reused for the next, so that a page needs no more memory than a row.
 pub type Chains {
-  pub readonly separations: List<Separation>,
-  visible: List<Bool>,
+  width: Size,
+  wall: Separation,
+  highest: Lift,
+  lift_by_relief: Block,
 
-  // How far to the left of each pixel the one before it in its chain is, or 0 if it starts one.
-  links: List<u16>,
+  // These have an item for each column. A mark is twice the column's lift, with 2 more if the
+  // wall's separation is odd, and 1 more if the left eye can't see the point.
+  lifts: List<u8>,
+  marks: List<u8>,
+
+  // For each pixel, the lift of the visible pair whose right pixel it is. It's kept at the column
+  // in which the right eye would see the wall through that pixel.
+  links: List<u8>,
+
+  // This has room for the start of every block whose links may have changed.
+  stale: List<u32>,
 }
-  claim @links.size == @separations.size
-  claim has_every_link(@separations, @links, @separations.size)
-  claim has_no_other_link(@separations, @links, @separations.size)
+  tested claim @has_its_sizes()
+  tested claim has_every_link(@separations(), @distances())
+  tested claim has_no_other_link(@separations(), @distances())
 
-// Every visible pair in the first `count` columns is linked.
-spec fn has_every_link(separations: [Separation], links: [u16], count: Int) -> Bool {
-  every column in 0..count {
-    if is_visible(separations, column) {
-      links[right_pixel(column, separations[column])] == separations[column]
+spec fn Chains.has_its_sizes(self) -> Bool {
+  size = margin + @width + lanes
+  @width % lanes == 0
+    and @lifts.size == size
+    and @marks.size == size
+    and @links.size == size
+    and @stale.size == size / lanes
+}
+
+spec fn Chains.separations(self) -> List<Separation> {
+  List.filled_by(@width, column => @wall - u16(@lifts[margin + column]))
+}
+
+// How far to the left of each pixel the one before it in its chain is, or 0 if it starts one.
+spec fn Chains.distances(self) -> List<u16> {
+  List.filled_by(@width, pixel => {
+    if pixel < @wall - @highest or @links[link_at(pixel, @wall)] == unlinked {
+      0
+    } else {
+      @wall - u16(@links[link_at(pixel, @wall)])
     }
+  })
+}
+
+// Every visible pair is linked.
+spec fn has_every_link(separations: [Separation], distances: [u16]) -> Bool {
+  every column, separation in separations {
+    if is_visible(separations, column) { distances[right_pixel(column, separation)] == separation }
   }
 }
 
-// Every link is that of a visible pair in the first `count` columns.
-spec fn has_no_other_link(separations: [Separation], links: [u16], count: Int) -> Bool {
-  every pixel, link in links {
-    column = pixel - (link + 1) / 2
-    link == 0
-      or (column < count and is_visible(separations, column) and separations[column] == link)
+// Every link is that of a visible pair.
+spec fn has_no_other_link(separations: [Separation], distances: [u16]) -> Bool {
+  every pixel, distance in distances {
+    column = pixel - (distance + 1) / 2
+    distance == 0 or (is_visible(separations, column) and separations[column] == distance)
   }
 }
 
-// Starts with an empty row.
-pub fn Chains.new() -> Chains { Chains { separations: [], visible: [], links: [] } }
+// Starts with a row of bare wall, which is at relief 0.
+pub fn Chains.new(width: Size, separation_by_relief: [Separation; letter_relief + 1]) -> Chains {
+  require width % lanes == 0
+  require separation_by_relief.all(it => 0 <= separation_by_relief[0] - it <= largest_lift)
+
+  wall = separation_by_relief[0]
+  var lift_by_relief = [u8(0); lanes], highest: Lift = 0
+  for relief, separation in separation_by_relief {
+    lift_by_relief[relief] = u8(wall - separation)
+    highest = max(highest, Int(wall - separation))
+  }
+
+  size = margin + width + lanes
+  var links = List.filled(size, u8(0))
+  links[..min(margin + wall / 2, size)].fill(unlinked)
+  Chains {
+    width,
+    wall,
+    highest,
+    lift_by_relief,
+    lifts: List.filled(size, 0),
+    marks: List.filled(size, u8(2 * (wall % 2))),
+    links,
+    stale: List.filled(size / lanes, 0),
+  }
+}
+
+inline fn link_at(pixel: Int, wall: Int) -> Int { margin + pixel - (wall + 1) / 2 }
 
 // Replaces the chains with those of another row.
-pub fn Chains.relink(edit self, separations: [Separation]) {
-  claim @separations == separations
+pub simd fn Chains.relink(edit self, reliefs: [Relief]) {
+  require reliefs.size == @width
+  tested claim @separations() == reliefs.map(relief => @wall - u16(@lift_by_relief[relief]))
 
-  // Blank paper and upright strokes give long runs of equal rows.
-  if @separations == separations { return }
+  // A line of sight moves one column for two steps of lift, so it crosses at most this many.
+  reach = (@highest + 1) / 2
+  count = replace_lifts(reliefs, @lift_by_relief, reach, edit @lifts, edit @stale)
 
-  @separations.clear()
-  @separations.extend(separations)
-  @visible.clear()
-  @visible.grow_to(separations.size, false)
-  @links.clear()
-  @links.grow_to(separations.size, 0)
+  // A block's links depend on the next block's marks, so all the marks come first.
+  wall = @wall
+  for at in @stale[..count] {
+    marks = look_from_left(@lifts[at - lanes..at + lanes], u8(wall % 2), reach)
+    store(edit @marks, at, marks)
+  }
 
-  sight.mark_visible(separations, edit @visible)
-  for column, separation in separations {
-    invariant has_every_link(separations, @links, column)
-    invariant has_no_other_link(separations, @links, column)
+  for at in @stale[..count] {
+    first_left_pixel = Int(at) - margin - Int(wall) / 2
+    links = look_from_right(@marks[at..at + 2 * lanes], u8(wall % 2), reach, first_left_pixel)
+    store(edit @links, at, links)
+  }
+}
 
-    proof sight.right_pixels_are_in_order(separations, column)
-    if @visible[column] {
-      add_link(edit @links, right_pixel(column, separation), separation)
+type Reach = Int where 0 <= it <= largest_lift / 2
+
+// Lists the blocks that are within `reach` of a lift that changed, and returns how many there are.
+inline fn replace_lifts(
+  reliefs: [Relief],
+  lift_by_relief: Block,
+  reach: Reach,
+  edit lifts: [u8],
+  edit stale: [u32],
+) -> Size {
+  require reliefs.size % lanes == 0, lifts.size == margin + reliefs.size + lanes
+
+  first_lanes = (u64(1) << reach) - 1
+  last_lanes = ~(~u64(0) >> reach)
+
+  // The changes in a block settle whether the one before it is stale.
+  var count: Size = 0, changes: u64 = 0, nearby: u64 = 0
+  for block in 0..reliefs.size / lanes {
+    at = margin + lanes * block
+    var new = [u8(0); lanes]
+    for k in 0..lanes { new[k] = lift_by_relief[reliefs[lanes * block + k]] }
+    previous = load(lifts, at)
+    store(edit lifts, at, new)
+    next_changes = masks.bitmask_x64(k => new[k] != previous[k])
+
+    stale[count] = u32(at - lanes)
+    count += Int((nearby | (next_changes & first_lanes)) != 0)
+    nearby = next_changes | (changes & last_lanes)
+    changes = next_changes
+  }
+
+  stale[count] = u32(margin + reliefs.size - lanes)
+  count + Int(nearby != 0)
+}
+
+// Returns the marks for the second of two blocks of lifts.
+//
+// A point is hidden from the left eye just when some point to its left reaches as far as its left
+// pixel. A height is a lift that's been raised so that half of it, rounded down, says how far that
+// pixel has moved, and so that even the wall's is more than a subtraction that stopped at 0.
+inline fn look_from_left(lifts: [u8], odd: u8, reach: Reach) -> Block {
+  require lifts.size == 2 * lanes, odd <= 1
+
+  raise = 3 - odd
+  var shadows = [u8(0); lanes]
+  for back in reverse 1..=reach {
+    others = load(lifts, lanes - back)
+    for k in 0..lanes {
+      shadows[k] = max(shadows[k], others[k] +% raise).saturating_sub(2)
+    }
+  }
+
+  var marks = load(lifts, lanes)
+  for k in 0..lanes {
+    is_hidden = shadows[k] >= ((marks[k] +% raise) & 254)
+    marks[k] = ((marks[k] +% odd) <<% 1) | (if is_hidden { 1 } else { 0 })
+  }
+
+  marks
+}
+
+// Returns the links for the first of two blocks of marks. `first_left_pixel` is the pixel that the
+// first lane would be linked to on a bare wall.
+//
+// This follows the right eye's line of sight through each pixel, from the wall toward the reader,
+// and keeps the last point that it meets. At each step, the line is one column further right, and
+// passes the marks up to `top`. A higher point is met on its side, which gives `top` itself. That's
+// odd, so it links nothing, like a point that the left eye can't see.
+inline fn look_from_right(marks: [u8], odd: u8, reach: Reach, first_left_pixel: Int) -> Block {
+  require marks.size == 2 * lanes, odd <= 1
+
+  var seen = load(marks, 0), tops = [u8(3); lanes]
+  for k in 0..lanes { seen[k] = min(seen[k], tops[k]) }
+  for step in 1..=reach {
+    others = load(marks, step)
+    for k in 0..lanes {
+      is_met = others[k] > tops[k]
+      tops[k] = tops[k] +% 4
+      seen[k] = if is_met { min(others[k], tops[k]) } else { seen[k] }
+    }
+  }
+
+  // A left pixel that's off the paper links nothing either.
+  off_paper = u8((-first_left_pixel).clamp(0, 255))
+  var links = [u8(0); lanes]
+  for k in 0..lanes {
+    lift = (seen[k] >> 1) -% odd
+    links[k] = if ((seen[k] & 1) == 0) & (lift +% u8(k) >= off_paper) { lift } else { unlinked }
+  }
+
+  links
+}
+
+// Takes noise for a row or for its first pixels, and spreads the colour of each chain's first pixel
+// along that chain.
+pub simd fn Chains.paint(self, edit colours: [u8]) {
+  require colours.size <= @width
+  tested claim pairs_match(@separations(), colours)
+  tested claim keeps_other_noise(@distances(), old colours, colours)
+
+  wall = Int(@wall)
+  highest = @highest
+  end = colours.size
+
+  // A whole block can be painted at once if all of its links lead to pixels before it.
+  has_blocks = wall - highest >= lanes and wall + lanes <= end
+  for pixel in wall - highest..(if has_blocks { wall } else { end }) {
+    lift = @links[link_at(pixel, @wall)]
+    if lift != unlinked { colours[pixel] = colours[pixel - wall + lift] }
+  }
+
+  if not has_blocks { return }
+
+  // The last block overlaps the one before it, and gives those pixels the same colours again.
+  links = @links[link_at(wall, @wall)..link_at(end, @wall)]
+  last = end - wall - lanes
+  for left in 0..last by lanes {
+    paint_block(load(links, left), wall, highest, left, edit colours)
+  }
+
+  paint_block(load(links, last), wall, highest, last, edit colours)
+}
+
+// Both pixels of every visible pair are the same colour.
+spec fn pairs_match(separations: [Separation], colours: [u8]) -> Bool {
+  every column, separation in separations {
+    if right_pixel(column, separation) < colours.size and is_visible(separations, column) {
+      colours[left_pixel(column, separation)] == colours[right_pixel(column, separation)]
     }
   }
 }
 
-fn add_link(edit links: [u16], right: Size, separation: Separation) {
-  // Adding a link never breaks an earlier one.
-  proved require right < links.size and links[right] == 0
-  claim every pixel, link in old links { link == 0 or links[pixel] == link }
-  claim links[right] == separation
-
-  links[right] = separation
+// No other pixel loses its own noise, so a hidden point ties nothing together.
+spec fn keeps_other_noise(distances: [u16], noise: [u8], colours: [u8]) -> Bool {
+  every pixel, colour in colours { distances[pixel] != 0 or colour == noise[pixel] }
 }
 
-// Takes a row of noise, and spreads the colour of each chain's first pixel along that chain.
-pub fn Chains.paint<T: Plain>(self, edit colours: [T]) {
-  require colours.size == @separations.size
+// Paints the block that a bare wall would copy from `left`. Its links lead to the pixels from there
+// to a block past the highest lift, which two blocks cover, or at most three.
+inline fn paint_block(links: Block, wall: Size, highest: Lift, left: Size, edit colours: [u8]) {
+  near = load(colours, left)
+  far = load(colours, left + highest)
+  var painted = load(colours, left + wall), sources = [u8(0); lanes]
+  for k in 0..lanes {
+    source = links[k] +% u8(k)
+    sources[k] = if source < lanes { near[source & 63] } else { far[(source -% u8(highest)) & 63] }
+  }
 
-  // Both pixels of every visible pair are the same colour.
-  claim every column, separation in @separations {
-    if is_visible(@separations, column) {
-      identical(colours[left_pixel(column, separation)], colours[right_pixel(column, separation)])
+  if highest > lanes {
+    middle = load(colours, left + lanes)
+    for k in 0..lanes {
+      source = (links[k] +% u8(k)) -% lanes
+      sources[k] = if source < lanes { middle[source & 63] } else { sources[k] }
     }
   }
 
-  // No other pixel loses its own noise, so a hidden point ties nothing together.
-  claim every pixel in 0..colours.size {
-    identical(colours[pixel], (old colours)[pixel]) or any column, separation in @separations {
-      is_visible(@separations, column) and right_pixel(column, separation) == pixel
-    }
+  for k in 0..lanes {
+    painted[k] = if links[k] == unlinked { painted[k] } else { sources[k] }
   }
 
-  for pixel, link in @links {
-    invariant every done in 0..pixel { identical(colours[done], colours[done - @links[done]]) }
-
-    colours[pixel] = colours[pixel - Int(link)]
-  }
+  store(edit colours, left + wall, painted)
 }

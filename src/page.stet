@@ -22,11 +22,9 @@ pub type Page {
   pub readonly format: Format,
   lettering: Lettering,
   noise_seed: u64,
-  separation_by_relief: [Separation; letter_relief + 1],
 
   // These hold one row. They're kept only to be reused.
   reliefs: List<Relief>,
-  separations: List<Separation>,
   chains: Chains,
   noise: List<u8>,
   colours: List<u8>,
@@ -46,10 +44,8 @@ pub fn Page.new(clue: Str, seed: u64, dpi: Dpi) -> Page fails layout.Refusal {
 
     // If two clues shared their noise, laying one page on the other would show where they differ.
     noise_seed: seed ^ (u64(crc.crc32(0, clue)) << 32),
-    separation_by_relief,
-    reliefs: List.filled(width, 0),
-    separations: List.filled(width, 1),
-    chains: Chains.new(),
+    reliefs: List.filled(width.round_up(lanes), 0),
+    chains: Chains.new(width.round_up(lanes), separation_by_relief),
     noise: List.filled(width.round_up(lanes) / 4, 0),
     colours: List.filled(width.round_up(lanes), 0),
   }
@@ -61,8 +57,7 @@ pub fn Page.draw_row(edit self, y: Size, edit packed: [u8]) {
     draw_guide_row(y, @format.dpi, edit @colours[..@format.width])
   } else {
     depth_map.draw_row(@lettering, y, @format.dpi, edit @reliefs)
-    look_up(@reliefs, @separation_by_relief, edit @separations)
-    @chains.relink(@separations)
+    @chains.relink(@reliefs)
     speckles.fill_with_noise(@noise_seed, y, edit @noise, edit @colours)
     @chains.paint(edit @colours[..@format.width])
   }
@@ -83,14 +78,4 @@ fn draw_guide_row(y: Size, dpi: Dpi, edit colours: [u8]) {
       if dx * dx + dy * dy < radius * radius + radius { colours[centre + dx] = black }
     }
   }
-}
-
-fn look_up(
-  reliefs: [Relief],
-  separation_by_relief: [Separation; letter_relief + 1],
-  edit separations: [Separation],
-) {
-  require separations.size == reliefs.size
-
-  for x, relief in reliefs { separations[x] = separation_by_relief[relief] }
 }

@@ -1,4 +1,5 @@
-// Works out which points in one row of the scene both eyes can see.
+// Says which points in one row of the scene both eyes can see, and proves the rules that let
+// src/chains.stet find them quickly.
 //
 // The scene lies behind the paper, and has one point for each column of pixels. A point's
 // separation is the distance between the two pixels that the eyes see it through. It's 0 at the
@@ -37,55 +38,6 @@ spec fn right_eye_sees(separations: [Separation], column: Int) -> Bool {
     and every depth in 0..separations[column] { depth < separations[pixel - (depth + 1) / 2] }
 }
 
-// Sets visible[column] to whether both eyes see that column's point.
-//
-// No line of sight has to be followed. A point is hidden from the left eye just when some point to
-// its left reaches as far as its left pixel, and likewise on the right, so one sweep in each
-// direction is enough. Each sweep starts just off the paper, which rules out the pixels there.
-pub fn mark_visible(separations: [Separation], edit visible: [Bool]) {
-  require visible.size == separations.size
-  claim every column in 0..separations.size { visible[column] == is_visible(separations, column) }
-
-  var covered_to = -1
-  for column, separation in separations {
-    // The first sweep settles what the left eye sees.
-    invariant every done in 0..column { visible[done] == left_eye_sees(separations, done) }
-    invariant every done in 0..column { left_pixel(done, separations[done]) <= covered_to }
-    invariant covered_to >= -1
-    invariant covered_to == -1
-      or any done in 0..column { left_pixel(done, separations[done]) == covered_to }
-
-    proof left_rule(separations, column)
-    pixel = left_pixel(column, separation)
-    visible[column] = pixel > covered_to
-    covered_to = max(covered_to, pixel)
-  }
-
-  var covered_from: Int = separations.size
-  for column, separation in reverse separations {
-    invariant every rest in 0..column { visible[rest] == left_eye_sees(separations, rest) }
-
-    // The second keeps only those points that the right eye sees too.
-    invariant every done in column..separations.size {
-      visible[done] == is_visible(separations, done)
-    }
-
-    invariant every done in column..separations.size {
-      right_pixel(done, separations[done]) >= covered_from
-    }
-
-    invariant covered_from <= separations.size
-    invariant covered_from == separations.size or any done in column..separations.size {
-      right_pixel(done, separations[done]) == covered_from
-    }
-
-    proof right_rule(separations, column)
-    pixel = right_pixel(column, separation)
-    visible[column] = visible[column] & (pixel < covered_from)
-    covered_from = min(covered_from, pixel)
-  }
-}
-
 // No visible point shares its right pixel with a later point, or crosses it.
 pub proof fn right_pixels_are_in_order(separations: [Separation], later: Size) {
   require later < separations.size
@@ -100,7 +52,7 @@ pub proof fn right_pixels_are_in_order(separations: [Separation], later: Size) {
 
 // The left eye sees a point just when its pixel is on the paper, and beyond those of all the points
 // to its left.
-proof fn left_rule(separations: [Separation], column: Size) {
+pub proof fn left_rule(separations: [Separation], column: Size) {
   require column < separations.size
 
   spec pixel = left_pixel(column, separations[column])
@@ -116,7 +68,7 @@ proof fn left_rule(separations: [Separation], column: Size) {
   }
 }
 
-proof fn right_rule(separations: [Separation], column: Size) {
+pub proof fn right_rule(separations: [Separation], column: Size) {
   require column < separations.size
 
   spec pixel = right_pixel(column, separations[column])
