@@ -1,4 +1,7 @@
+import random
+import ./font
 import ./layout { Spot }
+import ./plain
 
 // At this resolution, a pixel is a little under half a millimetre.
 const dpi = 51
@@ -8,9 +11,9 @@ fn stroke(x0: F64, y0: F64, x1: F64, y1: F64) -> PenStroke {
 }
 
 fn row(lettering: Lettering, y: Size, width: Size) -> List<Relief> {
-  var reliefs: List<Relief> = List.filled(width, 7)
-  draw_row(lettering, y, dpi, edit reliefs)
-  reliefs
+  var depths = DepthMap.new(lettering, dpi, width.round_up(tile_width))
+  depths.move_to(y)
+  copy depths.row(y)[..width]
 }
 
 test "a stroke has a flat top, a bevel and round ends" {
@@ -67,4 +70,54 @@ test "each pixel is as high as its nearest stroke makes it" (
       expect exact - 1.0 - 1e-9 < F64(relief) <= exact + 1e-9
     }
   }
+}
+
+fn expect_plain_rows(lettering: Lettering, resolution: Dpi, width: Size, rows: [Int]) {
+  var depths = DepthMap.new(lettering, resolution, width)
+  for y in rows {
+    depths.move_to(y)
+    expected = plain.reliefs(lettering, y, resolution, width)
+    expect depths.row(y) == expected
+    expect expected[depths.ink_end..].all(relief => relief == 0)
+  }
+}
+
+// At 127 and 254 dpi, many pixels are exactly on a step, and only rounding decides their relief.
+test "real pages are exactly the plain version's" {
+  (clue, resolution) = each(("under the old oak", 127), ("A7?", 254), ("WQ.\n8S\n1\n2\n3\n4", 300))
+  width = (10 * resolution).round_up(tile_width)
+  rows = List.filled_by(geometry.pixels(geometry.page_height, resolution) / 3, at => 3 * at)
+  expect_plain_rows(layout.lay_out(clue), resolution, width, rows)
+}
+
+test "any letter, at any size and resolution, is exactly the plain version's" (seed: u64) {
+  var rng = random.new(seed)
+  resolution = if rng.chance(0.5) {
+    rng.between(50, 1200)
+  } else {
+    [50, 127, 200, 254, 300][rng.below(5)]
+  }
+
+  unit = F64(rng.between(16, 70)) / 10.0
+  glyph = font.glyph(Char(u8(rng.between('!', 'Z')))) else return
+
+  // Some are partly off the paper.
+  (left, top) = (F64(rng.between(-40, 200)) / 20.0, F64(rng.between(-40, 200)) / 20.0)
+  strokes = glyph.strokes.map(line => {
+    stroke(
+      left + F64(line.from.x) * unit,
+      top + F64(line.from.y) * unit,
+      left + F64(line.to.x) * unit,
+      top + F64(line.to.y) * unit,
+    )
+  })
+
+  side = geometry.pixels(u16((10.0 * unit).to_int_clamped(0, 70)), resolution)
+  rows = List.filled_by(24, _ => rng.below(side))
+  expect_plain_rows(
+    Lettering { pen_radius: unit, strokes },
+    resolution,
+    side.round_up(tile_width),
+    rows,
+  )
 }

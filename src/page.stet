@@ -2,9 +2,9 @@
 import crc
 import ./blocks { lanes }
 import ./chains { Chains }
-import ./depth_map
-import ./geometry { Dpi, Relief, letter_relief }
-import ./layout { Lettering }
+import ./depth_map { DepthMap }
+import ./geometry { Dpi, letter_relief }
+import ./layout
 import ./png_writer { Format, Palette }
 import ./sight { Separation }
 import ./speckles
@@ -20,11 +20,10 @@ const guide_dot_radius = 2
 
 pub type Page {
   pub readonly format: Format,
-  lettering: Lettering,
   noise_seed: u64,
 
-  // These hold one row. They're kept only to be reused.
-  reliefs: List<Relief>,
+  // These hold one row, or a few. They're kept only to be reused.
+  depths: DepthMap,
   chains: Chains,
   noise: List<u8>,
   colours: List<u8>,
@@ -40,11 +39,10 @@ pub fn Page.new(clue: Str, seed: u64, dpi: Dpi) -> Page fails layout.Refusal {
 
   Page {
     format: Format { width, height, dpi, palette },
-    lettering: layout.lay_out(clue),
 
     // If two clues shared their noise, laying one page on the other would show where they differ.
     noise_seed: seed ^ (u64(crc.crc32(0, clue)) << 32),
-    reliefs: List.filled(width.round_up(lanes), 0),
+    depths: DepthMap.new(layout.lay_out(clue), dpi, width.round_up(lanes)),
     chains: Chains.new(width.round_up(lanes), separation_by_relief),
     noise: List.filled(width.round_up(lanes) / 4, 0),
     colours: List.filled(width.round_up(lanes), 0),
@@ -56,8 +54,8 @@ pub fn Page.draw_row(edit self, y: Size, edit packed: [u8]) {
   if y < geometry.pixels(guide_height, @format.dpi) {
     draw_guide_row(y, @format.dpi, edit @colours[..@format.width])
   } else {
-    depth_map.draw_row(@lettering, y, @format.dpi, edit @reliefs)
-    @chains.relink(@reliefs)
+    @depths.move_to(y)
+    @chains.relink(@depths.row(y))
     speckles.fill_with_noise(@noise_seed, y, edit @noise, edit @colours)
     @chains.paint(edit @colours[..@format.width])
   }

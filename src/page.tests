@@ -27,8 +27,7 @@ test "real rows are coloured as the plain version colours them" {
   dpi = each(50, 97)
   var page = Page.new("under the oak", 7, dpi)
   for y in 60..page.format.height by 13 {
-    var reliefs: List<Relief> = List.filled(page.format.width, 0)
-    depth_map.draw_row(page.lettering, y, dpi, edit reliefs)
+    reliefs = plain.reliefs(layout.lay_out("under the oak"), y, dpi, page.format.width)
     separations = reliefs.map(relief => geometry.separation(relief, dpi))
 
     noise = plain.noise(page.noise_seed, y, page.format.width)
@@ -52,7 +51,8 @@ test "another seed, another clue or the next row is alike only by chance" {
 test "every colour is as common on the letters as on the wall" {
   var page = Page.new("dig here", 1, 100), counts = [[0; 4]; 2]
   for y in 60..page.format.height {
-    for x, colour in row(edit page, y) { counts[Int(page.reliefs[x] > 0)][colour] += 1 }
+    colours = row(edit page, y)
+    for x, colour in colours { counts[Int(page.depths.row(y)[x] > 0)][colour] += 1 }
   }
 
   for surface in counts {
