@@ -13,6 +13,7 @@ import ./sight { Separation, is_visible, left_pixel, right_pixel }
 // the numbers below fit in a byte. The letters' is 82 at 1200 dpi.
 const largest_lift = 120
 type Lift = Int where 0 <= it <= largest_lift
+type Reach = Int where 0 <= it <= largest_lift / 2
 
 // The lists have this many columns of bare wall before the paper, and a block of it afterward.
 const margin = 2 * lanes
@@ -22,9 +23,12 @@ const unlinked = 255
 // The chains of one row. It's reused for the next, so that a page needs no more memory than a row.
 pub type Chains {
   width: Size,
-  wall: Separation,
+  pub readonly wall: Separation,
   highest: Lift,
   lift_by_relief: Block,
+
+  // The row is bare wall from this column on.
+  ink_end: Size,
 
   // These have an item for each column. A mark is twice the column's lift, with 2 more if the
   // wall's separation is odd, and 1 more if the left eye can't see the point.
@@ -101,6 +105,7 @@ pub fn Chains.new(width: Size, separation_by_relief: [Separation; letter_relief 
     wall,
     highest,
     lift_by_relief,
+    ink_end: 0,
     lifts: List.filled(size, 0),
     marks: List.filled(size, u8(2 * (wall % 2))),
     links,
@@ -110,14 +115,25 @@ pub fn Chains.new(width: Size, separation_by_relief: [Separation; letter_relief 
 
 inline fn link_at(pixel: Int, wall: Int) -> Int { margin + pixel - (wall + 1) / 2 }
 
-// Replaces the chains with those of another row.
-pub simd fn Chains.relink(edit self, reliefs: [Relief]) {
-  require reliefs.size == @width
+// A line of sight moves one column for two steps of lift, so it crosses at most this many.
+inline fn reach_of(highest: Lift) -> Reach { (highest + 1) / 2 }
+
+// Returns a pixel from which every one is linked as on a bare wall.
+pub inline fn Chains.bare_from(self) -> Size {
+  tested claim every pixel, distance in @distances() { pixel < result or distance == @wall }
+
+  max(Int(@wall), @ink_end + reach_of(@highest) + (Int(@wall) + 1) / 2)
+}
+
+// Replaces the chains with those of another row, whose reliefs must be 0 from `ink_end` on.
+pub simd fn Chains.relink(edit self, reliefs: [Relief], ink_end: Size) {
+  require ink_end <= reliefs.size == @width
   tested claim @separations() == reliefs.map(relief => @wall - u16(@lift_by_relief[relief]))
 
-  // A line of sight moves one column for two steps of lift, so it crosses at most this many.
-  reach = (@highest + 1) / 2
-  count = replace_lifts(reliefs, @lift_by_relief, reach, edit @lifts, edit @stale)
+  reach = reach_of(@highest)
+  end = min((max(ink_end, @ink_end) + reach).round_up(lanes), @width)
+  count = replace_lifts(reliefs[..end], @lift_by_relief, reach, edit @lifts, edit @stale)
+  @ink_end = ink_end
 
   // A block's links depend on the next block's marks, so all the marks come first.
   wall = @wall
@@ -133,8 +149,6 @@ pub simd fn Chains.relink(edit self, reliefs: [Relief]) {
   }
 }
 
-type Reach = Int where 0 <= it <= largest_lift / 2
-
 // Lists the blocks that are within `reach` of a lift that changed, and returns how many there are.
 inline fn replace_lifts(
   reliefs: [Relief],
@@ -143,7 +157,7 @@ inline fn replace_lifts(
   edit lifts: [u8],
   edit stale: [u32],
 ) -> Size {
-  require reliefs.size % lanes == 0, lifts.size == margin + reliefs.size + lanes
+  require reliefs.size % lanes == 0, lifts.size >= margin + reliefs.size
 
   first_lanes = (u64(1) << reach) - 1
   last_lanes = ~(~u64(0) >> reach)

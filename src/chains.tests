@@ -17,10 +17,14 @@ fn as_reliefs(separations: [Separation], width: Size, wall: Separation) -> List<
   row
 }
 
+fn relink(edit chains: Chains, reliefs: [Relief]) {
+  chains.relink(reliefs, (reliefs.find_last_where(relief => relief > 0) else -1) + 1)
+}
+
 fn chains_for(separations: [Separation]) -> Chains {
   wall = separations.max() else 1
   var result = bare_wall(separations.size, wall)
-  result.relink(as_reliefs(separations, separations.size, wall))
+  relink(edit result, as_reliefs(separations, separations.size, wall))
   result
 }
 
@@ -134,7 +138,7 @@ test "nothing is left over from earlier rows" (rows: List<(List<SmallSeparation>
     separations = plain.as_separations(row)
     for _ in 0..=Int(is_repeated) {
       var colours = numbered(row.size)
-      chains.relink(as_reliefs(separations, longest, 9))
+      relink(edit chains, as_reliefs(separations, longest, 9))
       chains.paint(edit colours)
       expect colours == plain.painted(separations, numbered(row.size))
     }
@@ -183,8 +187,12 @@ test "wide rows are painted as the plain version paints them, as they change" (s
     noise = rng.bytes(width)
     expected = plain.painted(reliefs.map(it => separation_by_relief[it]), noise)
     var colours = copy noise[..width - rng.below(lanes)]
-    chains.relink(reliefs)
+    relink(edit chains, reliefs)
     chains.paint(edit colours)
     expect colours == expected[..colours.size]
+    for pixel in chains.bare_from()..width { expect expected[pixel] == expected[pixel - wall] }
+
+    // Sometimes the next row's ink ends sooner.
+    if rng.chance(0.3) { reliefs[rng.below(width)..].fill(0) }
   }
 }

@@ -53,14 +53,24 @@ pub fn Page.new(clue: Str, seed: u64, dpi: Dpi) -> Page fails layout.Refusal {
 pub fn Page.draw_row(edit self, y: Size, edit packed: [u8]) {
   if y < geometry.pixels(guide_height, @format.dpi) {
     draw_guide_row(y, @format.dpi, edit @colours[..@format.width])
-  } else {
-    @depths.move_to(y)
-    @chains.relink(@depths.row(y))
-    speckles.fill_with_noise(@noise_seed, y, edit @noise, edit @colours)
-    @chains.paint(edit @colours[..@format.width])
+    speckles.pack(@colours, edit packed)
+    return
   }
 
-  speckles.pack(@colours, edit packed)
+  @depths.move_to(y)
+  @chains.relink(@depths.row(y), @depths.ink_end)
+
+  // Past the last letter, the chains only repeat the pixels before them. One, two or four times the
+  // wall's separation is a whole number of bytes, so from there the packed bytes repeat too.
+  wall = Int(@chains.wall)
+  period = wall * (if wall % 4 == 0 { 1 } else if wall % 2 == 0 { 2 } else { 4 })
+  drawn = min((@chains.bare_from() + period - wall).round_up(lanes), @colours.size)
+
+  edit colours = @colours[..drawn]
+  speckles.fill_with_noise(@noise_seed, y, edit @noise, edit colours)
+  @chains.paint(edit colours)
+  speckles.pack(colours, edit packed)
+  if drawn < @format.width { speckles.repeat(drawn / 4, period / 4, edit packed) }
 }
 
 // The dots are as far apart as the wall's pairs, so a reader who sees three is looking at the wall.

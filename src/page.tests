@@ -24,7 +24,9 @@ fn likeness(a: [List<u8>], b: [List<u8>]) -> F64 {
 }
 
 test "real rows are coloured as the plain version colours them" {
-  dpi = each(50, 97)
+  // The wall's separations are 62, 63, 120 and 125, so the bytes repeat after 2, 4, 1 and 4 of
+  // them.
+  dpi = each(50, 51, 97, 101)
   var page = Page.new("under the oak", 7, dpi)
   for y in 60..page.format.height by 13 {
     reliefs = plain.reliefs(layout.lay_out("under the oak"), y, dpi, page.format.width)

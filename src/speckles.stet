@@ -39,3 +39,17 @@ pub simd fn pack(colours: [u8], edit packed: [u8]) {
     }
   }
 }
+
+// Fills the bytes from `start` on with copies of the `period` bytes before it.
+pub fn repeat(start: Size, period: Size, edit packed: [u8]) {
+  require 0 < period <= start <= packed.size
+
+  // Each copy doubles what the next can take.
+  from = start - period
+  var done = start
+  while done < packed.size {
+    count = min(done - from, packed.size - done)
+    packed.copy_items(from, done, count)
+    done += count
+  }
+}

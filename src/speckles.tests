@@ -13,3 +13,9 @@ test "any four colours are packed from the highest bits down" {
   pack(colours, edit packed)
   expect packed == List.filled_by(256, byte => u8(byte))
 }
+
+test "the bytes before the start are repeated to the end" {
+  var bytes = copy "xyabc............".bytes
+  repeat(5, 3, edit bytes)
+  expect bytes == "xyabcabcabcabcabc".bytes
+}
