@@ -2,6 +2,7 @@ import cli
 import io
 import system
 import ./geometry { Dpi }
+import ./output
 import ./page { Page }
 import ./png_writer
 
@@ -26,7 +27,7 @@ fn main() -> u8 {
   }
 
   format = sheet.format
-  io.save_or_print(options.out.path(), add => {
+  output.save_or_print(options.out.path(), add => {
     png_writer.write(format, (y, edit packed) => sheet.draw_row(y, edit packed), add)
   }) catch e {
     return io.report(exit_not_written, "stereogram: couldn't write the picture: {e}")

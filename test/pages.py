@@ -4,6 +4,7 @@ import hashlib
 import os
 import struct
 import subprocess
+import tempfile
 import time
 import zlib
 
@@ -91,6 +92,24 @@ def check_many_pages_can_be_made_again():
     assert digest.hexdigest() == expected, digest.hexdigest()
 
 
+def check_files_links_and_pipes_get_the_same_page():
+    page = make("oak", "--dpi", "200")
+    with tempfile.TemporaryDirectory() as folder:
+        file, link, pipe = (f"{folder}/{name}" for name in ["file", "link", "pipe"])
+        os.symlink(file, link)
+        os.mkfifo(pipe)
+        for out in [file, link, pipe]:
+            with open(file, "w") as old:
+                old.write("an earlier page")
+            child = subprocess.Popen([PROGRAM, "oak", "--dpi", "200", "-o", out])
+            if out != pipe:
+                child.wait()
+            with open(out, "rb") as saved:
+                assert saved.read() == page, out
+            assert child.wait() == 0
+        assert os.path.islink(link)
+
+
 def check_a_dozen_pages_take_seconds():
     start = time.monotonic()
     pages = [make(LONG_CLUE, "--seed", str(seed), "--dpi", "240") for seed in range(12)]
@@ -109,5 +128,6 @@ def check_the_smallest_and_largest_pages():
 check_the_letters_can_be_seen()
 check_a_page_can_be_made_again()
 check_many_pages_can_be_made_again()
+check_files_links_and_pipes_get_the_same_page()
 check_a_dozen_pages_take_seconds()
 check_the_smallest_and_largest_pages()
