@@ -2,12 +2,14 @@
 //
 // A stroke is flat on top, which is what eyes pick out best, and has a narrow bevel at its edge.
 //
-// `raise_exactly` defines each pixel's relief, but it's slow. So a band is cut into tiles, and most
+// `exact_relief` defines each pixel's relief, but it's slow. So a band is cut into tiles, and most
 // are found to be wholly on a stroke's top or off it. Those on the bevel are estimated in 32-bit
 // floats, and drawn again exactly if any pixel was too close to a step to be sure.
+import hint
 import masks
+import ./blocks { lanes }
 import ./geometry { Dpi, Relief, letter_relief }
-import ./layout { Lettering, PenStroke }
+import ./layout { Lettering, PenStroke, Spot }
 
 // The bevel's width, as a share of the pen's radius.
 const bevel = 0.3
@@ -26,7 +28,20 @@ const radius_in_units = F64(step * letter_relief) / bevel
 // A distance from a stroke that changes evenly across the page, with its value at pixel (0, 0).
 type Ramp { start: F64, per_column: F64, per_row: F64 }
 
-inline fn Ramp.at(self, x: F64, y: F64) -> F32 { F32(@start + x * @per_column + y * @per_row) }
+// Returns its value at sixteen pixels of a row, which start at (x, y) and are `gap` columns apart.
+inline fn Ramp.sample(self, x: F64, y: F64, gap: F64) -> [F32; 16] {
+  first = F32(@start + x * @per_column + y * @per_row)
+  change = F32(gap * @per_column)
+  var values = [F32(0); 16]
+  for k in 0..16 { values[k] = first + F32(k) * change }
+  values
+}
+
+inline fn Ramp.at_columns(self, x: F64, y: F64) -> [F32; tile_width] { @sample(x, y, 1.0) }
+
+inline fn Ramp.at_tiles(self, x: F64, y: F64) -> [F32; group_size] {
+  @sample(x, y, F64(tile_width))
+}
 
 // The most that it differs between a tile's centre and one of the tile's pixels.
 inline fn Ramp.spread(self) -> F32 {
@@ -34,7 +49,28 @@ inline fn Ramp.spread(self) -> F32 {
 }
 
 // A stroke as the estimates see it. `along` is measured from its start toward its end.
-type Shape { along: Ramp, across: Ramp, length: F64, first_tile: u32, end_tile: u32 }
+type Shape {
+  along: Ramp,
+  across: Ramp,
+  length: F64,
+  first_tile: u16,
+  end_tile: u16,
+
+  // Whether it starts where the stroke before it ended.
+  is_joined: Bool,
+}
+
+inline fn Shape.past_end(self) -> Ramp { Ramp { ..@along, start: @along.start - @length } }
+
+// Where a stroke is in a group of tiles. Each mask has a bit for each tile from `first` on. A tile
+// on the bevel is straight if it's wholly beside the stroke, and curved if it reaches past an end.
+type Group { stroke: u16, first: u16, inked: u16, straight: u16, curved: u16 }
+
+// Tiles to estimate, each with its stroke. One long loop over them is much faster than a short one
+// for each stroke, whose end the processor couldn't foresee.
+type Queue { tiles: List<(u16, u16)> = [], count: Size = 0 }
+
+type Bevel = upright | slanted | curved
 
 pub type DepthMap {
   lettering: Lettering,
@@ -46,23 +82,35 @@ pub type DepthMap {
 
   // For each stroke, its shape, and the bands that it's in, from the first up to the second.
   shapes: List<Shape>,
-  bands: List<(u32, u32)>,
+  bands: List<(u16, u16)>,
 
   // The band that was drawn last, and the column from which it's bare to the end.
   band: Size?,
   reliefs: List<Relief>,
   pub readonly ink_end: Size,
+
+  // These are for drawing a band. A tile's floor is the relief of a top that covers it, or 0.
+  floors: List<Relief>,
+  groups: List<Group> = [],
+  upright: Queue = Queue {},
+  slanted: Queue = Queue {},
+  curved: Queue = Queue {},
 }
 
 // Ink beyond `width` is cut off.
 pub fn DepthMap.new(take lettering: Lettering, dpi: Dpi, width: Size) -> DepthMap {
-  require width % tile_width == 0, lettering.pen_radius >= geometry.pixel_length(dpi)
+  require width % lanes == 0, lettering.pen_radius >= geometry.pixel_length(dpi)
 
   pixel_length = geometry.pixel_length(dpi)
   radius = lettering.pen_radius
-  shapes = lettering.strokes.map(stroke => shape_of(stroke, radius, pixel_length, width))
+  shapes = List.filled_by(lettering.strokes.size, number => {
+    stroke = lettering.strokes[number]
+    is_joined = number > 0 and lettering.strokes[number - 1].to == stroke.from
+    shape_of(stroke, is_joined, radius, pixel_length, width)
+  })
+
   bands = lettering.strokes.map(stroke => {
-    cells(stroke.from.y, stroke.to.y, radius, F64(band_height) * pixel_length, u32.max_value())
+    cells(stroke.from.y, stroke.to.y, radius, F64(band_height) * pixel_length, u16.max_value())
   })
 
   // In a tile that touches the bevel, no distance that matters is larger than this. Each of two
@@ -80,17 +128,24 @@ pub fn DepthMap.new(take lettering: Lettering, dpi: Dpi, width: Size) -> DepthMa
     band: none,
     reliefs: List.filled(band_height * width, 0),
     ink_end: 0,
+    floors: List.filled(width / tile_width + group_size, 0),
   }
 }
 
 // Returns which of `count` cells in a line have ink from a pen that goes from `a` to `b`.
-fn cells(a: F64, b: F64, radius: F64, cell_length: F64, count: u32) -> (u32, u32) {
+fn cells(a: F64, b: F64, radius: F64, cell_length: F64, count: u16) -> (u16, u16) {
   first = ((min(a, b) - radius) / cell_length).floor().to_int_clamped(0, count)
   end = ((max(a, b) + radius) / cell_length).ceil().to_int_clamped(first, count)
-  (u32(first), u32(end))
+  (u16(first), u16(end))
 }
 
-fn shape_of(stroke: PenStroke, radius: F64, pixel_length: F64, width: Size) -> Shape {
+fn shape_of(
+  stroke: PenStroke,
+  is_joined: Bool,
+  radius: F64,
+  pixel_length: F64,
+  width: Size,
+) -> Shape {
   PenStroke { from, to } = stroke
   (run, drop) = (to.x - from.x, to.y - from.y)
   length = (run * run + drop * drop).sqrt()
@@ -105,7 +160,7 @@ fn shape_of(stroke: PenStroke, radius: F64, pixel_length: F64, width: Size) -> S
 
   (x, y) = (0.5 * pixel_length - from.x, 0.5 * pixel_length - from.y)
   tile_length = F64(tile_width) * pixel_length
-  (first_tile, end_tile) = cells(from.x, to.x, radius, tile_length, u32(width / tile_width))
+  (first_tile, end_tile) = cells(from.x, to.x, radius, tile_length, u16(width / tile_width))
   Shape {
     along: Ramp {
       start: x * cos + y * sin,
@@ -120,6 +175,7 @@ fn shape_of(stroke: PenStroke, radius: F64, pixel_length: F64, width: Size) -> S
     length: length * scale,
     first_tile,
     end_tile,
+    is_joined,
   }
 }
 
@@ -136,155 +192,238 @@ pub inline fn DepthMap.row(self, y: Size) -> [Relief] {
   @reliefs[start..start + @width]
 }
 
-simd fn DepthMap.draw_band(edit self, band: Size) {
-  if @ink_end > 0 { @reliefs.fill(0) }
-  @band = band
-  @ink_end = 0
-
+fn DepthMap.draw_band(edit self, band: Size) {
   top = band * band_height
+  old_ink_end = @ink_end
+  @band = band
+  @sort_tiles(band)
+  lay_floors(@floors, max(old_ink_end, @ink_end), @width, edit @reliefs)
+  @queue_bevels()
+  @draw_bevels(top)
+}
+
+// Finds the band's floors and groups, and where its ink ends.
+simd fn DepthMap.sort_tiles(edit self, band: Size) {
+  @floors.fill(0)
+  @groups.clear()
+  var end_tile = 0
   for number, (first_band, end_band) in @bands {
     if band < first_band or band >= end_band { continue }
 
     shape = @shapes[number]
-    @ink_end = max(@ink_end, Int(shape.end_tile) * tile_width)
+    end_tile = max(end_tile, shape.end_tile)
     for first in Int(shape.first_tile)..Int(shape.end_tile) by group_size {
-      tiles = sort_tiles(shape, first, top)
-      each_tile(tiles.flat, first, left => fill_tile(left, @width, edit @reliefs))
-
-      var unsure: u64 = 0
-      each_tile(tiles.straight, first, left => {
-        is_sure = estimate_tile(shape, false, left, top, @tolerance, @width, edit @reliefs)
-        unsure |= u64(Int(not is_sure)) << (left / tile_width - first)
-      })
-
-      each_tile(tiles.curved, first, left => {
-        is_sure = estimate_tile(shape, true, left, top, @tolerance, @width, edit @reliefs)
-        unsure |= u64(Int(not is_sure)) << (left / tile_width - first)
-      })
-
-      each_tile(unsure, first, left => {
-        for row in 0..band_height {
-          start = row * @width + left
-          raise_exactly(
-            @lettering.strokes[number],
-            @lettering.pen_radius,
-            (F64(top + row) + 0.5) * @pixel_length,
-            left,
-            @pixel_length,
-            edit @reliefs[start..start + tile_width],
-          )
-        }
-      })
+      edit floors = @floors[first..first + group_size]
+      @groups.push(sort_group(@shapes, number, first, band * band_height, edit floors))
     }
   }
-}
 
-// Each of these has a bit for each tile of a group. A tile on the bevel is straight if it's wholly
-// beside the stroke, and curved if it may reach past an end.
-type Tiles { flat: u64, straight: u64, curved: u64 }
-
-// Calls `visit` with the first column of each of these tiles, in the group that starts at `first`.
-inline fn each_tile(tiles: u64, first: Size, visit: fn(Size)) {
-  var rest = tiles
-  while rest != 0 {
-    visit((first + masks.first_set_bit(rest)) * tile_width)
-    rest = masks.clear_first_set_bit(rest)
-  }
+  @ink_end = end_tile * tile_width
 }
 
 inline fn larger(a: F32, b: F32) -> F32 {
   if a > b { a } else { b }
 }
 
-inline fn sort_tiles(shape: Shape, first: Size, top: Size) -> Tiles {
-  Shape { along, across, .. } = shape
+inline fn sort_group(
+  shapes: [Shape],
+  number: Size,
+  first: Size,
+  top: Size,
+  edit floors: [Relief],
+) -> Group {
+  require floors.size == group_size
+
+  shape = shapes[number]
+  next = shapes[min(number + 1, shapes.size - 1)]
   x = F64(first * tile_width) + F64(tile_width - 1) / 2.0
   y = F64(top) + F64(band_height - 1) / 2.0
-  past_end = Ramp { ..along, start: along.start - shape.length }
+  (alongs, along_spread) = (shape.along.at_tiles(x, y), shape.along.spread())
+  (asides, aside_spread) = (shape.across.at_tiles(x, y), shape.across.spread())
+  (next_alongs, next_spread) = (next.along.at_tiles(x, y), next.along.spread())
+  afters = shape.past_end().at_tiles(x, y)
 
   // These bound how far each tile is past an end of the stroke, and the square of its distance.
   var beyond = [F32(0); group_size], nearest = [F32(0); group_size], furthest = [F32(0); group_size]
   for k in 0..group_size {
-    forward = F32(k) * F32(along.per_column * F64(tile_width))
-    past = larger(-(along.at(x, y) + forward), past_end.at(x, y) + forward)
-    aside = (across.at(x, y) + F32(k) * F32(across.per_column * F64(tile_width))).abs()
-    (least_past, least_aside) =
-      (larger(past - along.spread(), 0.0), larger(aside - across.spread(), 0.0))
-    (most_past, most_aside) = (larger(past + along.spread(), 0.0), aside + across.spread())
-    beyond[k] = most_past
+    past = larger(-alongs[k], afters[k])
+    least_past = larger(past - along_spread, 0.0)
+    least_aside = larger(asides[k].abs() - aside_spread, 0.0)
+    most_aside = asides[k].abs() + aside_spread
+    beyond[k] = larger(past + along_spread, 0.0)
     nearest[k] = least_past * least_past + least_aside * least_aside
-    furthest[k] = most_past * most_past + most_aside * most_aside
+    furthest[k] = beyond[k] * beyond[k] + most_aside * most_aside
   }
 
   // The first step of relief is a whole step in from the edge. Half a step covers any rounding.
   edge = F32(radius_in_units - 0.5 * F64(step))
   top_edge = F32(radius_in_units - (F64(letter_relief) + 0.5) * F64(step))
-  on_paper = (u64(1) << min(Int(shape.end_tile) - first, group_size)) - 1
-  inked = on_paper & u64(masks.bitmask_x16(k => nearest[k] < edge * edge))
-  flat = inked & u64(masks.bitmask_x16(k => furthest[k] < top_edge * top_edge))
-  curved = inked & ~flat & u64(masks.bitmask_x16(k => beyond[k] > 0.0))
-  Tiles { flat, straight: inked & ~flat & ~curved, curved }
-}
+  on_paper = u16((1 << min(Int(shape.end_tile) - first, group_size)) - 1)
+  inked = on_paper & masks.bitmask_x16(k => nearest[k] < edge * edge)
+  for k in 0..group_size {
+    floors[k] = max(floors[k], if furthest[k] < top_edge * top_edge { letter_relief } else { 0 })
+  }
 
-inline fn fill_tile(left: Size, width: Size, edit reliefs: [Relief]) {
-  for row in 0..band_height {
-    edit pixels = reliefs[row * width + left..row * width + left + tile_width]
-    for k in 0..tile_width { pixels[k] = letter_relief }
+  // Past a joint, a stroke's nearest point is the joint itself, so the other stroke is at least as
+  // near. A tile that's past it for both is drawn by the first. The margin covers any rounding.
+  margin = F32(step)
+  before_start = masks.bitmask_x16(k => alongs[k] < -along_spread - margin)
+  after_end = masks.bitmask_x16(k => afters[k] > along_spread + margin)
+  beside_next = masks.bitmask_x16(k => next_alongs[k] > next_spread)
+  is_continued = number + 1 < shapes.size and next.is_joined
+  covered = (if shape.is_joined { before_start } else { 0 })
+    | (if is_continued { after_end & beside_next } else { 0 })
+
+  curved = masks.bitmask_x16(k => beyond[k] > 0.0)
+  Group {
+    stroke: u16(number),
+    first: u16(first),
+    inked,
+    straight: inked & ~curved,
+    curved: inked & curved & ~covered,
   }
 }
 
-// Raises a tile's pixels to the least that their reliefs could be, and returns whether that's sure
-// to be exact.
+// Gives every pixel up to column `end` its tile's floor.
+simd fn lay_floors(floors: [Relief], end: Size, width: Size, edit reliefs: [Relief]) {
+  for block in 0..end.ceil_div(lanes) {
+    var tiles: [Relief; group_size] = [0; group_size], pixels: [Relief; lanes] = [0; lanes]
+    for k in 0..group_size { tiles[k] = floors[lanes / tile_width * block + k] }
+    for k in 0..lanes { pixels[k] = tiles[k / tile_width] }
+    for row in 0..band_height {
+      start = row * width + lanes * block
+      reliefs[start..start + lanes].copy_from(pixels)
+    }
+  }
+}
+
+// A tile that's covered by one stroke's top needs no other's bevel.
+simd fn DepthMap.queue_bevels(edit self) {
+  @upright.clear(@groups.size)
+  @slanted.clear(@groups.size)
+  @curved.clear(@groups.size)
+  for group in @groups {
+    floors = @floors[group.first..Int(group.first) + group_size]
+    uncovered = masks.bitmask_x16(k => floors[k] == 0)
+    upright: u16 = if @shapes[group.stroke].across.per_row == 0.0 { 0xffff } else { 0 }
+    @upright.add(group, group.straight & uncovered & upright)
+    @slanted.add(group, group.straight & uncovered & ~upright)
+    @curved.add(group, group.curved & uncovered)
+  }
+}
+
+// Empties the queue, and makes room for all the tiles of this many groups.
+inline fn Queue.clear(edit self, group_count: Size) {
+  @count = 0
+  if @tiles.size < group_size * group_count { @tiles.grow_to(group_size * group_count, (0, 0)) }
+}
+
+// It writes four at a time, whether or not there are so many, since that seldom needs a branch.
+inline fn Queue.add(edit self, group: Group, tiles: u16) {
+  var rest = u64(tiles), at = @count
+  @count += tiles.count_ones()
+  loop {
+    edit slots = @tiles[at..at + 4]
+    for k in 0..4 {
+      slots[k] = (group.stroke, group.first + u16(rest.trailing_zeros()))
+      rest = rest & (rest -% 1)
+    }
+
+    if rest == 0 { return }
+    at += 4
+  }
+}
+
+simd fn DepthMap.draw_bevels(edit self, top: Size) {
+  for at in 0..@upright.count { @draw_bevel(:upright, @upright.tiles[at], top) }
+  for at in 0..@slanted.count { @draw_bevel(:slanted, @slanted.tiles[at], top) }
+  for at in 0..@curved.count { @draw_bevel(:curved, @curved.tiles[at], top) }
+}
+
+inline fn DepthMap.draw_bevel(edit self, kind: Bevel, queued: (u16, u16), top: Size) {
+  (stroke, tile) = queued
+  left = Int(tile) * tile_width
+  unsure = estimate_tile(@shapes[stroke], kind, left, top, @tolerance, @width, edit @reliefs)
+  if unsure != 0 {
+    hint.cold_path()
+    @draw_exactly(tile, unsure, top)
+  }
+}
+
+// Raises a tile's pixels to the least that their reliefs could be. Returns a bit for each of its
+// columns in which that may not be exact.
 inline fn estimate_tile(
   shape: Shape,
-  is_curved: Bool,
+  kind: Bevel,
   left: Size,
   top: Size,
   tolerance: u16,
   width: Size,
   edit reliefs: [Relief],
-) -> Bool {
-  Shape { along, across, .. } = shape
-  past_end = Ramp { ..along, start: along.start - shape.length }
+) -> u16 {
   (x, y) = (F64(left), F64(top))
-  var asides = [F32(0); tile_width], befores = [F32(0); tile_width], afters = [F32(0); tile_width]
-  for k in 0..tile_width {
-    asides[k] = across.at(x, y) + F32(k) * F32(across.per_column)
-    befores[k] = -along.at(x, y) - F32(k) * F32(along.per_column)
-    afters[k] = past_end.at(x, y) + F32(k) * F32(along.per_column)
-  }
+  asides = shape.across.at_columns(x, y)
+  alongs = shape.along.at_columns(x, y)
+  afters = shape.past_end().at_columns(x, y)
+  (forward, sideways) = (F32(shape.along.per_row), F32(shape.across.per_row))
 
   least_radius = F32(radius_in_units - F64(tolerance))
-  var fractions = [u32(0); tile_width]
+  var heights = [u32(0); tile_width], fractions = [u32(0); tile_width]
   for row in 0..band_height {
-    (forward, sideways) = (F32(row) * F32(along.per_row), F32(row) * F32(across.per_row))
-    var heights = [u32(0); tile_width]
-    for k in 0..tile_width {
-      aside = asides[k] + sideways
-      past = larger(larger(befores[k] - forward, afters[k] + forward), 0.0)
-      distance = if is_curved { (past * past + aside * aside).sqrt() } else { aside.abs() }
+    // Beside an upright stroke, every row is like the first.
+    if row == 0 or kind != :upright {
+      for k in 0..tile_width {
+        aside = asides[k] + F32(row) * sideways
+        past =
+          larger(larger(-(alongs[k] + F32(row) * forward), afters[k] + F32(row) * forward), 0.0)
+        distance = if kind == :curved { (past * past + aside * aside).sqrt() } else { aside.abs() }
 
-      // The wall and the top are flat, so there's no step to be unsure of on either.
-      heights[k] = u32((least_radius - distance).to_int_clamped(0, letter_relief * step))
-      fractions[k] = max(fractions[k], heights[k] % step)
+        // The wall and the top are flat, so there's no step to be unsure of on either.
+        heights[k] = u32((least_radius - distance).to_int_clamped(0, letter_relief * step))
+        fractions[k] = max(fractions[k], heights[k] % step)
+      }
     }
 
     edit pixels = reliefs[row * width + left..row * width + left + tile_width]
     for k in 0..tile_width { pixels[k] = max(pixels[k], u8(heights[k] / step)) }
   }
 
-  masks.bitmask_x16(k => fractions[k] >= step - 1 - 2 * u32(tolerance)) == 0
+  masks.bitmask_x16(k => fractions[k] >= step - 1 - 2 * u32(tolerance))
 }
 
-// Raises the pixels from column `first` on to the stroke's surface, wherever that's higher.
-simd fn raise_exactly(
-  stroke: PenStroke,
-  radius: F64,
-  down: F64,
-  first: Size,
-  pixel_length: F64,
-  edit reliefs: [Relief],
-) {
+// Draws these columns of a tile for every stroke that reaches it. That includes those that left the
+// tile to a neighbour, since rounding can make either of two equal heights the greater.
+simd fn DepthMap.draw_exactly(edit self, tile: u16, columns: u16, top: Size) {
+  for group in @groups {
+    lane = Int(tile) - Int(group.first)
+    if lane < 0 or lane >= group_size or ((group.inked >> lane) & 1) == 0 { continue }
+
+    stroke = @lettering.strokes[group.stroke]
+    var rest = u64(columns)
+    while rest != 0 {
+      column = Int(tile) * tile_width + masks.first_set_bit(rest)
+      rest = masks.clear_first_set_bit(rest)
+
+      var exact = [0; band_height]
+      for row in 0..band_height {
+        spot = Spot {
+          x: (F64(column) + 0.5) * @pixel_length,
+          y: (F64(top) + F64(row) + 0.5) * @pixel_length,
+        }
+
+        exact[row] = exact_relief(stroke, @lettering.pen_radius, spot)
+      }
+
+      for row in 0..band_height {
+        edit relief = @reliefs[row * @width + column]
+        relief = max(relief, u8(exact[row]))
+      }
+    }
+  }
+}
+
+// Returns how high a stroke's surface is at a spot.
+inline fn exact_relief(stroke: PenStroke, radius: F64, spot: Spot) -> Int {
   run = stroke.to.x - stroke.from.x
   drop = stroke.to.y - stroke.from.y
   length_squared = run * run + drop * drop
@@ -292,12 +431,9 @@ simd fn raise_exactly(
   steepness = F64(letter_relief) / (bevel * radius)
 
   // x and y are measured from the stroke's start, and `along` finds the stroke's nearest point.
-  y = down - stroke.from.y
-  for at in 0..reliefs.size {
-    x = (F64(first + at) + 0.5) * pixel_length - stroke.from.x
-    along = ((x * run + y * drop) * per_length_squared).clamp(0.0, 1.0)
-    (dx, dy) = (x - along * run, y - along * drop)
-    inside = radius - (dx * dx + dy * dy).sqrt()
-    reliefs[at] = max(reliefs[at], u8((inside * steepness).to_int_clamped(0, letter_relief)))
-  }
+  (x, y) = (spot.x - stroke.from.x, spot.y - stroke.from.y)
+  along = ((x * run + y * drop) * per_length_squared).clamp(0.0, 1.0)
+  (dx, dy) = (x - along * run, y - along * drop)
+  inside = radius - (dx * dx + dy * dy).sqrt()
+  (inside * steepness).to_int_clamped(0, letter_relief)
 }

@@ -1,6 +1,5 @@
 import random
 import ./font
-import ./layout { Spot }
 import ./plain
 
 // At this resolution, a pixel is a little under half a millimetre.
@@ -11,7 +10,7 @@ fn stroke(x0: F64, y0: F64, x1: F64, y1: F64) -> PenStroke {
 }
 
 fn row(lettering: Lettering, y: Size, width: Size) -> List<Relief> {
-  var depths = DepthMap.new(lettering, dpi, width.round_up(tile_width))
+  var depths = DepthMap.new(lettering, dpi, width.round_up(lanes))
   depths.move_to(y)
   copy depths.row(y)[..width]
 }
@@ -85,7 +84,7 @@ fn expect_plain_rows(lettering: Lettering, resolution: Dpi, width: Size, rows: [
 // At 127 and 254 dpi, many pixels are exactly on a step, and only rounding decides their relief.
 test "real pages are exactly the plain version's" {
   (clue, resolution) = each(("under the old oak", 127), ("A7?", 254), ("WQ.\n8S\n1\n2\n3\n4", 300))
-  width = (10 * resolution).round_up(tile_width)
+  width = (10 * resolution).round_up(lanes)
   rows = List.filled_by(geometry.pixels(geometry.page_height, resolution) / 3, at => 3 * at)
   expect_plain_rows(layout.lay_out(clue), resolution, width, rows)
 }
@@ -114,10 +113,5 @@ test "any letter, at any size and resolution, is exactly the plain version's" (s
 
   side = geometry.pixels(u16((10.0 * unit).to_int_clamped(0, 70)), resolution)
   rows = List.filled_by(24, _ => rng.below(side))
-  expect_plain_rows(
-    Lettering { pen_radius: unit, strokes },
-    resolution,
-    side.round_up(tile_width),
-    rows,
-  )
+  expect_plain_rows(Lettering { pen_radius: unit, strokes }, resolution, side.round_up(lanes), rows)
 }
