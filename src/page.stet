@@ -7,7 +7,7 @@ import ./geometry { Dpi, letter_relief }
 import ./layout
 import ./png_writer { Format, Palette }
 import ./sight { Separation }
-import ./speckles
+import ./speckles { Noise }
 
 // Black, white, sea blue and gold. Two are dark and two are light, so a grey print works too.
 const palette: Palette = [[0, 0, 0], [255, 255, 255], [0, 80, 160], [255, 200, 40]]
@@ -20,12 +20,11 @@ const guide_dot_radius = 2
 
 pub type Page {
   pub readonly format: Format,
-  noise_seed: u64,
 
   // These hold one row, or a few. They're kept only to be reused.
   depths: DepthMap,
   chains: Chains,
-  noise: List<u8>,
+  noise: Noise,
   colours: List<u8>,
 }
 
@@ -41,10 +40,9 @@ pub fn Page.new(clue: Str, seed: u64, dpi: Dpi) -> Page fails layout.Refusal {
     format: Format { width, height, dpi, palette },
 
     // If two clues shared their noise, laying one page on the other would show where they differ.
-    noise_seed: seed ^ (u64(crc.crc32(0, clue)) << 32),
+    noise: Noise.new(seed ^ (u64(crc.crc32(0, clue)) << 32), width),
     depths: DepthMap.new(layout.lay_out(clue), dpi, width.round_up(lanes)),
     chains: Chains.new(width.round_up(lanes), separation_by_relief),
-    noise: List.filled(width.round_up(lanes) / 4, 0),
     colours: List.filled(width.round_up(lanes), 0),
   }
 }
@@ -67,7 +65,7 @@ pub fn Page.draw_row(edit self, y: Size, edit packed: [u8]) {
   drawn = min((@chains.bare_from() + period - wall).round_up(lanes), @colours.size)
 
   edit colours = @colours[..drawn]
-  speckles.fill_with_noise(@noise_seed, y, edit @noise, edit colours)
+  @noise.fill(y, edit colours)
   @chains.paint(edit colours)
   speckles.pack(colours, edit packed)
   if drawn < @format.width { speckles.repeat(drawn / 4, period / 4, edit packed) }

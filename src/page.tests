@@ -32,7 +32,7 @@ test "real rows are coloured as the plain version colours them" {
     reliefs = plain.reliefs(layout.lay_out("under the oak"), y, dpi, page.format.width)
     separations = reliefs.map(relief => geometry.separation(relief, dpi))
 
-    noise = plain.noise(page.noise_seed, y, page.format.width)
+    noise = plain.noise(7 ^ (u64(crc.crc32(0, "under the oak")) << 32), y, page.format.width)
     expect row(edit page, y) == plain.painted(separations, noise)
   }
 }

@@ -1,23 +1,75 @@
 // A row of speckles has one of four colours for each pixel. It's drawn with a byte for each pixel,
 // and then packed as a PNG has it, with four to a byte and the leftmost in the highest bits.
-import random
+import splitmix
 import ./blocks { lanes }
 
 const packed_lanes = lanes / 4
 
-// Fills row number `y` with random colours. Each random word colours 32 pixels, from its lowest
-// bits up. The words are made first, in `scratch`.
-pub simd fn fill_with_noise(seed: u64, y: Size, edit scratch: [u8], edit colours: [u8]) {
-  require colours.size % lanes == 0, colours.size <= 4 * scratch.size
+// This many rows' random words are made side by side.
+const band_height = 8
 
-  count = colours.size / lanes
-  var rng = random.stream(seed, y)
-  for at in 0..2 * count { scratch.store_le64(8 * at, rng.next()) }
+// A page's noise. Row number y has the words of `random.stream(seed, y)`, which is xoshiro256**
+// seeded by SplitMix64. Those are written out here, so that each lane can run one row's.
+pub type Noise {
+  seed: u64,
 
-  for block in 0..count {
-    var fours = [u32(0); packed_lanes]
+  // The first `count` words of each row of a band. A block has one word for each row.
+  band: Size = 0,
+  count: Size = 0,
+  words: List<u8>,
+}
+
+pub fn Noise.new(seed: u64, width: Size) -> Noise {
+  Noise { seed, words: List.filled(2 * width.round_up(lanes), 0) }
+}
+
+inline fn make_words(seed: u64, band: Size, edit words: [u8]) {
+  var a = [u64(0); band_height], b = [u64(0); band_height]
+  var c = [u64(0); band_height], d = [u64(0); band_height]
+  for k in 0..band_height {
+    var seeder = seed +% u64(band * band_height + k) *% (4 *% splitmix.increment)
+    a[k] = splitmix.next(edit seeder)
+    b[k] = splitmix.next(edit seeder)
+    c[k] = splitmix.next(edit seeder)
+    d[k] = splitmix.next(edit seeder)
+  }
+
+  for at in 0..words.size / lanes {
+    var next = [u64(0); band_height]
+    for k in 0..band_height {
+      turned = (b[k] +% (b[k] <<% 2)).rotate_left(7)
+      next[k] = turned +% (turned <<% 3)
+      (mixed_c, mixed_d) = (c[k] ^ a[k], d[k] ^ b[k])
+      c[k] = mixed_c ^ (b[k] <<% 17)
+      b[k] = b[k] ^ mixed_c
+      a[k] = a[k] ^ mixed_d
+      d[k] = mixed_d.rotate_left(45)
+    }
+
+    for k in 0..band_height { words.store_le64(lanes * at + 8 * k, next[k]) }
+  }
+}
+
+// Gives the first pixels of row number `y` their random colours. Each word colours 32 pixels, from
+// its lowest bits up.
+pub simd fn Noise.fill(edit self, y: Size, edit colours: [u8]) {
+  require colours.size % lanes == 0, 2 * colours.size <= @words.size
+
+  count = colours.size / 32
+  if @band != y / band_height or @count < count {
+    @band = y / band_height
+    @count = count
+    make_words(@seed, y / band_height, edit @words[..lanes * count])
+  }
+
+  words = @words[8 * (y % band_height)..]
+  for block in 0..colours.size / lanes {
+    two_words = words[2 * lanes * block..2 * lanes * block + lanes + 8]
+    var both = [u8(0); packed_lanes], fours = [u32(0); packed_lanes]
+    both.store_le64(0, two_words.load_le64(0))
+    both.store_le64(8, two_words.load_le64(lanes))
     for k in 0..packed_lanes {
-      byte = u32(scratch[packed_lanes * block + k])
+      byte = u32(both[k])
       pairs = byte | (byte << 12)
       fours[k] = (pairs | (pairs <<% 6)) & 0x0303_0303
     }

@@ -1,10 +1,14 @@
 import ./plain
 
-test "the noise is the plain version's" (seed: u64, y: u16, count: u8) {
-  width = lanes * Int(count % 8)
-  var scratch = List.filled(width / 4, u8(255)), colours = List.filled(width, u8(255))
-  fill_with_noise(seed, y, edit scratch, edit colours)
-  expect colours == plain.noise(seed, y, width)
+// The rows are near each other, so that some find their words made and some need more.
+test "the noise is the plain version's" (seed: u64, first: u16, rows: List<(u8, u8)>) {
+  var noise = Noise.new(seed, 7 * lanes)
+  for (down, count) in rows {
+    (y, width) = (Int(first) + Int(down % 16), lanes * Int(count % 8))
+    var colours = List.filled(width, u8(255))
+    noise.fill(y, edit colours)
+    expect colours == plain.noise(seed, y, width)
+  }
 }
 
 test "any four colours are packed from the highest bits down" {
