@@ -185,24 +185,23 @@ inline fn replace_lifts(
 // Returns the marks for the second of two blocks of lifts.
 //
 // A point is hidden from the left eye just when some point to its left reaches as far as its left
-// pixel. A height is a lift that's been raised so that half of it, rounded down, says how far that
-// pixel has moved, and so that even the wall's is more than a subtraction that stopped at 0.
+// pixel. That takes two more steps of lift for each column between them, so each point casts a
+// shadow that falls by two in each column. Two lifts share each left pixel, and the lower one
+// counts.
 inline fn look_from_left(lifts: [u8], odd: u8, reach: Reach) -> Block {
   require lifts.size == 2 * lanes, odd <= 1
 
-  raise = 3 - odd
-  var shadows = [u8(0); lanes]
+  var shadows = [i8(-2); lanes]
   for back in reverse 1..=reach {
     others = load(lifts, lanes - back)
-    for k in 0..lanes {
-      shadows[k] = max(shadows[k], others[k] +% raise).saturating_sub(2)
-    }
+    for k in 0..lanes { shadows[k] = max(shadows[k], i8.wrap(others[k])) -% 2 }
   }
 
+  even = 1 - odd
   var marks = load(lifts, lanes)
   for k in 0..lanes {
-    is_hidden = shadows[k] >= ((marks[k] +% raise) & 254)
-    marks[k] = ((marks[k] +% odd) <<% 1) | (if is_hidden { 1 } else { 0 })
+    lower_lift = i8.wrap(((marks[k] +% even) & 254) -% even)
+    marks[k] = ((marks[k] +% odd) <<% 1) | (if shadows[k] >= lower_lift { 1 } else { 0 })
   }
 
   marks
@@ -253,7 +252,12 @@ pub simd fn Chains.paint(self, edit colours: [u8]) {
 
   // A whole block can be painted at once if all of its links lead to pixels before it.
   has_blocks = wall - highest >= lanes and wall + lanes <= end
-  for pixel in wall - highest..(if has_blocks { wall } else { end }) {
+
+  // Before the wall's first pair, only ink at the very edge of the paper makes any links.
+  before = load(@links, link_at(wall, wall) - lanes)
+  has_early_links = highest > lanes or masks.bitmask_x64(k => before[k] != unlinked) != 0
+  first = if has_early_links { wall - highest } else { wall }
+  for pixel in first..(if has_blocks { wall } else { end }) {
     lift = @links[link_at(pixel, @wall)]
     if lift != unlinked { colours[pixel] = colours[pixel - wall + lift] }
   }

@@ -62,7 +62,10 @@ pub fn Page.draw_row(edit self, y: Size, edit packed: [u8]) {
   // wall's separation is a whole number of bytes, so from there the packed bytes repeat too.
   wall = Int(@chains.wall)
   period = wall * (if wall % 4 == 0 { 1 } else if wall % 2 == 0 { 2 } else { 4 })
-  drawn = min((@chains.bare_from() + period - wall).round_up(lanes), @colours.size)
+
+  // Painting is quickest with at least a block to paint.
+  needed = max(@chains.bare_from() + period - wall, wall + lanes)
+  drawn = min(needed.round_up(lanes), @colours.size)
 
   edit colours = @colours[..drawn]
   @noise.fill(y, edit colours)
