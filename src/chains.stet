@@ -125,15 +125,19 @@ pub inline fn Chains.bare_from(self) -> Size {
   max(Int(@wall), @ink_end + reach_of(@highest) + (Int(@wall) + 1) / 2)
 }
 
-// Replaces the chains with those of another row, whose reliefs must be 0 from `ink_end` on.
-pub simd fn Chains.relink(edit self, reliefs: [Relief], ink_end: Size) {
-  require ink_end <= reliefs.size == @width
-  tested claim @separations() == reliefs.map(relief => @wall - u16(@lift_by_relief[relief]))
+// Replaces the chains with those of another row, which is bare wall after these reliefs.
+pub simd fn Chains.relink(edit self, reliefs: [Relief]) {
+  require reliefs.size <= @width, reliefs.size % lanes == 0
+  tested claim every column, separation in @separations() {
+    relief = if column < reliefs.size { reliefs[column] } else { 0 }
+    separation == @wall - @lift_by_relief[relief]
+  }
 
+  // One more block covers the reach of the last change.
   reach = reach_of(@highest)
-  end = min((max(ink_end, @ink_end) + reach).round_up(lanes), @width)
-  count = replace_lifts(reliefs[..end], @lift_by_relief, reach, edit @lifts, edit @stale)
-  @ink_end = ink_end
+  end = min(max(reliefs.size, @ink_end) + lanes, @width)
+  count = replace_lifts(reliefs, @lift_by_relief, reach, edit @lifts[..margin + end], edit @stale)
+  @ink_end = reliefs.size
 
   // A block's links depend on the next block's marks, so all the marks come first.
   wall = @wall
@@ -157,17 +161,20 @@ inline fn replace_lifts(
   edit lifts: [u8],
   edit stale: [u32],
 ) -> Size {
-  require reliefs.size % lanes == 0, lifts.size >= margin + reliefs.size
+  require reliefs.size % lanes == 0, lifts.size % lanes == 0, lifts.size >= margin + reliefs.size
 
   first_lanes = (u64(1) << reach) - 1
   last_lanes = ~(~u64(0) >> reach)
 
   // The changes in a block settle whether the one before it is stale.
   var count: Size = 0, changes: u64 = 0, nearby: u64 = 0
-  for block in 0..reliefs.size / lanes {
+  for block in 0..(lifts.size - margin) / lanes {
     at = margin + lanes * block
     var new = [u8(0); lanes]
-    for k in 0..lanes { new[k] = lift_by_relief[reliefs[lanes * block + k]] }
+    if block < reliefs.size / lanes {
+      for k in 0..lanes { new[k] = lift_by_relief[reliefs[lanes * block + k]] }
+    }
+
     previous = load(lifts, at)
     store(edit lifts, at, new)
     next_changes = masks.bitmask_x64(k => new[k] != previous[k])
@@ -178,7 +185,7 @@ inline fn replace_lifts(
     changes = next_changes
   }
 
-  stale[count] = u32(margin + reliefs.size - lanes)
+  stale[count] = u32(lifts.size - lanes)
   count + Int(nearby != 0)
 }
 

@@ -17,8 +17,10 @@ fn as_reliefs(separations: [Separation], width: Size, wall: Separation) -> List<
   row
 }
 
+// Leaves out the blocks of bare wall at the end.
 fn relink(edit chains: Chains, reliefs: [Relief]) {
-  chains.relink(reliefs, (reliefs.find_last_where(relief => relief > 0) else -1) + 1)
+  ink_end = (reliefs.find_last_where(relief => relief > 0) else -1) + 1
+  chains.relink(reliefs[..ink_end.round_up(lanes)])
 }
 
 fn chains_for(separations: [Separation]) -> Chains {

@@ -84,10 +84,10 @@ pub type DepthMap {
   shapes: List<Shape>,
   bands: List<(u16, u16)>,
 
-  // The band that was drawn last, and the column from which it's bare to the end.
+  // The band that was drawn last, up to the end of its last block with any ink.
   band: Size?,
   reliefs: List<Relief>,
-  pub readonly ink_end: Size,
+  ink_end: Size,
 
   // These are for drawing a band. A tile's floor is the relief of a top that covers it, or 0.
   floors: List<Relief>,
@@ -184,20 +184,20 @@ pub inline fn DepthMap.move_to(edit self, y: Size) {
   if @band != y / band_height { @draw_band(y / band_height) }
 }
 
-// Returns the relief at the centre of each pixel of a row in the band that was moved to.
+// Returns the relief at the centre of each pixel of a row in the band that was moved to. The
+// row is a whole number of blocks, and stops after its last ink.
 pub inline fn DepthMap.row(self, y: Size) -> [Relief] {
   require @band == y / band_height
 
   start = y % band_height * @width
-  @reliefs[start..start + @width]
+  @reliefs[start..start + @ink_end]
 }
 
 fn DepthMap.draw_band(edit self, band: Size) {
   top = band * band_height
-  old_ink_end = @ink_end
   @band = band
   @sort_tiles(band)
-  lay_floors(@floors, max(old_ink_end, @ink_end), @width, edit @reliefs)
+  lay_floors(@floors, @ink_end, @width, edit @reliefs)
   @queue_bevels()
   @draw_bevels(top)
 }
@@ -218,7 +218,7 @@ simd fn DepthMap.sort_tiles(edit self, band: Size) {
     }
   }
 
-  @ink_end = end_tile * tile_width
+  @ink_end = (end_tile * tile_width).round_up(lanes)
 }
 
 inline fn larger(a: F32, b: F32) -> F32 {
@@ -286,7 +286,7 @@ inline fn sort_group(
 
 // Gives every pixel up to column `end` its tile's floor.
 simd fn lay_floors(floors: [Relief], end: Size, width: Size, edit reliefs: [Relief]) {
-  for block in 0..end.ceil_div(lanes) {
+  for block in 0..end / lanes {
     var tiles: [Relief; group_size] = [0; group_size], pixels: [Relief; lanes] = [0; lanes]
     for k in 0..group_size { tiles[k] = floors[lanes / tile_width * block + k] }
     for k in 0..lanes { pixels[k] = tiles[k / tile_width] }

@@ -9,10 +9,14 @@ fn stroke(x0: F64, y0: F64, x1: F64, y1: F64) -> PenStroke {
   PenStroke { from: Spot { x: x0, y: y0 }, to: Spot { x: x1, y: y1 } }
 }
 
+fn whole_row(depths: DepthMap, y: Size, width: Size) -> List<Relief> {
+  List.filled_by(width, x => if x < depths.row(y).size { depths.row(y)[x] } else { 0 })
+}
+
 fn row(lettering: Lettering, y: Size, width: Size) -> List<Relief> {
   var depths = DepthMap.new(lettering, dpi, width.round_up(lanes))
   depths.move_to(y)
-  copy depths.row(y)[..width]
+  whole_row(depths, y, width)
 }
 
 test "a stroke has a flat top, a bevel and round ends" {
@@ -75,9 +79,7 @@ fn expect_plain_rows(lettering: Lettering, resolution: Dpi, width: Size, rows: [
   var depths = DepthMap.new(lettering, resolution, width)
   for y in rows {
     depths.move_to(y)
-    expected = plain.reliefs(lettering, y, resolution, width)
-    expect depths.row(y) == expected
-    expect expected[depths.ink_end..].all(relief => relief == 0)
+    expect whole_row(depths, y, width) == plain.reliefs(lettering, y, resolution, width)
   }
 }
 

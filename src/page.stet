@@ -56,7 +56,7 @@ pub fn Page.draw_row(edit self, y: Size, edit packed: [u8]) {
   }
 
   @depths.move_to(y)
-  @chains.relink(@depths.row(y), @depths.ink_end)
+  @chains.relink(@depths.row(y))
 
   // Past the last letter, the chains only repeat the pixels before them. One, two or four times the
   // wall's separation is a whole number of bytes, so from there the packed bytes repeat too.

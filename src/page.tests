@@ -54,7 +54,10 @@ test "every colour is as common on the letters as on the wall" {
   var page = Page.new("dig here", 1, 100), counts = [[0; 4]; 2]
   for y in 60..page.format.height {
     colours = row(edit page, y)
-    for x, colour in colours { counts[Int(page.depths.row(y)[x] > 0)][colour] += 1 }
+    reliefs = page.depths.row(y)
+    for x, colour in colours {
+      counts[Int(x < reliefs.size and reliefs[x] > 0)][colour] += 1
+    }
   }
 
   for surface in counts {
