@@ -42,7 +42,7 @@ pub type Chains {
   // This has room for the start of every block whose links may have changed.
   stale: List<u32>,
 }
-  tested claim @has_its_sizes()
+  claim @has_its_sizes(), @lift_by_relief[0] == 0
   tested claim has_every_link(@separations(), @distances())
   tested claim has_no_other_link(@separations(), @distances())
 
