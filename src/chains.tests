@@ -198,3 +198,21 @@ test "wide rows are painted as the plain version paints them, as they change" (s
     if rng.chance(0.3) { reliefs[rng.below(width)..].fill(0) }
   }
 }
+
+test "one point that comes and goes near a block's edge relinks all that it reaches" {
+  wall = each(20, 21)
+  lift = each(1, 2, 7, 8)
+  var separation_by_relief: [Separation; letter_relief + 1] = [u16(wall); letter_relief + 1]
+  separation_by_relief[1] = u16(wall - lift)
+  var chains = Chains.new(2 * lanes, separation_by_relief)
+  for column in lanes - 6..lanes + 6 {
+    for relief in reverse 0..2 {
+      var reliefs: List<Relief> = List.filled(2 * lanes, 0), colours = numbered(2 * lanes)
+      reliefs[column] = u8(relief)
+      relink(edit chains, reliefs)
+      chains.paint(edit colours)
+      separations = reliefs.map(it => separation_by_relief[it])
+      expect colours == plain.painted(separations, numbered(2 * lanes))
+    }
+  }
+}

@@ -5,7 +5,6 @@
 // `exact_relief` defines each pixel's relief, but it's slow. So a band is cut into tiles, and most
 // are found to be wholly on a stroke's top or off it. Those on the bevel are estimated in 32-bit
 // floats, and drawn again exactly if any pixel was too close to a step to be sure.
-import hint
 import masks
 import ./blocks { lanes }
 import ./geometry { Dpi, Relief, letter_relief }
@@ -344,10 +343,7 @@ inline fn DepthMap.draw_bevel(edit self, kind: Bevel, queued: (u16, u16), top: S
   (stroke, tile) = queued
   left = Int(tile) * tile_width
   unsure = estimate_tile(@shapes[stroke], kind, left, top, @tolerance, @width, edit @reliefs)
-  if unsure != 0 {
-    hint.cold_path()
-    @draw_exactly(tile, unsure, top)
-  }
+  if unsure != 0 { @draw_exactly(tile, unsure, top) }
 }
 
 // Raises a tile's pixels to the least that their reliefs could be. Returns a bit for each of its
