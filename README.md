@@ -24,8 +24,10 @@ lines of thirteen letters, but three or four words are much easier to read.
 The exit code is 1 if the clue is blank, too long or has a character that the font lacks, 2 for a
 wrong command line, and 3 if the picture couldn't be written.
 
-A page of 4 million pixels takes about 20 ms. The largest, with 100 million, takes 0.3 s and under
-2 MB of memory.
+A page of 4 million pixels takes about 5 ms, over half of which is starting the program and saving
+the file. The largest, with 100 million, takes under 0.1 s and about 1.2 MB of memory. Those times
+are with AVX-512, and with only AVX2 they're about 40% longer. bench/hunts.py times and compares
+builds.
 
 ## How it works
 src/layout.stet places the strokes of src/font.stet on the page. Then src/page.stet takes each row
@@ -33,25 +35,37 @@ through these, in order:
 
 | File in src/ | Its job |
 |-|-|
-| depth_map.stet | Raises the pixels that the strokes cover |
+| depth_map.stet | Raises the pixels that the strokes cover, eight rows at a time |
 | geometry.stet | Turns each depth into a separation |
-| sight.stet | Leaves out the points that either eye can't see |
-| chains.stet | Links the other pairs into chains, and colours them |
-| png_writer.stet | Writes the row out |
+| chains.stet | Links the pairs that both eyes can see into chains, and colours them |
+| speckles.stet | Makes the noise for those colours, and packs them |
+| png_writer.stet | Makes the row's part of the PNG |
+| output.stet | Saves or prints it |
+
+Most of them work on 64 pixels at once (src/blocks.stet). src/sight.stet defines what's visible. The
+plain versions that the fast code is compared with are in src/plain.tests and src/layout.tests.
 
 ## What's proved
-For any row of separations, and any noise:
-- The points left out are exactly those that following each eye's line of sight, pixel by pixel,
-  finds to be hidden or off the paper.
-- Every other pair is linked, nothing else is, and adding a link never breaks an earlier one.
+These are about the geometry, for any row of separations, and not about the code that uses it:
+- Following an eye's line of sight, pixel by pixel, finds a point to be hidden just when its pixel is
+  off the paper, or a point on that side of it reaches as far as that pixel.
+- No two visible pairs share a right pixel, so one link for each pixel is enough.
+
+## What's only tested
+These are `tested claim`s in src/chains.stet, and are also compared with a slow line-of-sight check
+that merges chains a pair at a time. They were proved of the code before it was tuned, and aren't yet
+of this code.
+- The points left out are exactly those that are hidden or off the paper. Every other pair is linked,
+  so no link breaks another, and nothing else is.
 - Both pixels of every visible pair end up the same colour.
 - A pixel keeps its own noise unless it's the right-hand one of a visible pair.
 
-## What's only tested
-Everything before and after that: the font, the layout, the depth map, the separations, the
-randomness of the noise, passing each row from step to step, and the PNG's bytes. So are getting the
+Everything before and after that is only tested too: the font, the layout, the depth map and the
+bound on its estimates' rounding, the separations, the randomness of the noise, passing each row from
+step to step, repeating the bytes after a row's last letter, and the PNG's bytes. So are getting the
 same picture from the same seed, the speed, and that a failed save leaves the old file whole.
 test/pages.py reads a clue back from the finished PNG by matching its speckles, as eyes would.
 
-Indexes and sums that aren't proved safe are checked at run time. Memory was measured by hand. Nobody
+Indexes and sums that aren't proved safe are checked at run time, apart from the sums in vector lanes
+that are written with wrapping operators. Memory was measured by hand. Nobody
 has yet tried a printed page with real eyes.
