@@ -6,6 +6,7 @@ pub type Block = [u8; lanes]
 
 pub inline fn load(bytes: [u8], at: Size) -> Block {
   require at + lanes <= bytes.size
+  claim every k in 0..lanes { result[k] == bytes[at + k] }
 
   var block = [u8(0); lanes]
   for k in 0..lanes { block[k] = bytes[at + k] }

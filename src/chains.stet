@@ -4,6 +4,8 @@
 // left, and chains never have to be merged or relinked.
 //
 // The links are found a block at a time, and only near the points that differ from the last row's.
+part proofs/lanes, proofs/stale
+
 import masks
 import ./blocks { Block, lanes, load, store }
 import ./geometry { Relief, letter_relief }
@@ -42,7 +44,9 @@ pub type Chains {
   // This has room for the start of every block whose links may have changed.
   stale: List<u32>,
 }
-  claim @has_its_sizes(), @lift_by_relief[0] == 0
+  claim @has_its_sizes(), @has_its_lifts()
+  claim has_marks(@lifts, @marks, @wall, reach_of(@highest), [])
+  claim has_links(@marks, @links, @wall, reach_of(@highest), [])
   tested claim has_every_link(@separations(), @distances())
   tested claim has_no_other_link(@separations(), @distances())
 
@@ -54,6 +58,19 @@ spec fn Chains.has_its_sizes(self) -> Bool {
     and @links.size == size
     and @stale.size == size / lanes
 }
+
+spec fn Chains.has_its_lifts(self) -> Bool {
+  @highest < @wall
+    and @ink_end <= @width
+    and @lift_by_relief[0] == 0
+    and (every relief in 0..=letter_relief { @lift_by_relief[relief] <= @highest })
+    and every at, lift in @lifts {
+      lift <= if margin <= at < margin + @ink_end { @highest } else { 0 }
+    }
+}
+
+// The separation that `Chains.new` was given for a relief.
+pub spec fn Chains.separation_for(self, relief: Relief) -> Int { @wall - @lift_by_relief[relief] }
 
 spec fn Chains.separations(self) -> List<Separation> {
   List.filled_by(@width, column => @wall - u16(@lifts[margin + column]))
@@ -89,25 +106,36 @@ spec fn has_no_other_link(separations: [Separation], distances: [u16]) -> Bool {
 pub fn Chains.new(width: Size, separation_by_relief: [Separation; letter_relief + 1]) -> Chains {
   require width % lanes == 0
   require separation_by_relief.all(it => 0 <= separation_by_relief[0] - it <= largest_lift)
+  claim every relief: Relief {
+    result.separation_for(relief) == separation_by_relief[relief]
+  }
 
   wall = separation_by_relief[0]
   var lift_by_relief = [u8(0); lanes], highest: Lift = 0
   for relief, separation in separation_by_relief {
+    invariant highest < wall
+    invariant every done in 0..relief {
+      lift_by_relief[done] == wall - separation_by_relief[done] and lift_by_relief[done] <= highest
+    }
+
     lift_by_relief[relief] = u8(wall - separation)
     highest = max(highest, Int(wall - separation))
   }
 
   size = margin + width + lanes
+  lifts = List.filled(size, u8(0))
+  marks = List.filled(size, u8(2 * (wall % 2)))
   var links = List.filled(size, u8(0))
   links[..min(margin + wall / 2, size)].fill(unlinked)
+  proof bare_wall_is_linked(lifts, marks, links, wall, reach_of(highest))
   Chains {
     width,
     wall,
     highest,
     lift_by_relief,
     ink_end: 0,
-    lifts: List.filled(size, 0),
-    marks: List.filled(size, u8(2 * (wall % 2))),
+    lifts,
+    marks,
     links,
     stale: List.filled(size / lanes, 0),
   }
@@ -128,9 +156,9 @@ pub inline fn Chains.bare_from(self) -> Size {
 // Replaces the chains with those of another row, which is bare wall after these reliefs.
 pub simd fn Chains.relink(edit self, reliefs: [Relief]) {
   require reliefs.size <= @width, reliefs.size % lanes == 0
-  tested claim every column, separation in @separations() {
-    relief = if column < reliefs.size { reliefs[column] } else { 0 }
-    separation == @wall - @lift_by_relief[relief]
+  claim every relief: Relief { @separation_for(relief) == (old self).separation_for(relief) }
+  claim every column, separation in @separations() {
+    separation == @separation_for(if column < reliefs.size { reliefs[column] } else { 0 })
   }
 
   // One more block covers the reach of the last change.
@@ -140,16 +168,51 @@ pub simd fn Chains.relink(edit self, reliefs: [Relief]) {
   @ink_end = reliefs.size
 
   // A block's links depend on the next block's marks, so all the marks come first.
-  wall = @wall
-  for at in @stale[..count] {
-    marks = look_from_left(@lifts[at - lanes..at + lanes], u8(wall % 2), reach)
-    store(edit @marks, at, marks)
-  }
+  stale = @stale[..count]
+  prove @has_its_lifts()
+  prove lists_changes(old @lifts, @lifts, reach, margin + @width, stale)
+  proof other_marks_stay(old @lifts, @lifts, @marks, @wall, reach, stale)
+  redo_marks(@lifts, @wall, reach, stale, edit @marks)
+  proof other_links_stay(old @lifts, @lifts, old @marks, @marks, @links, @wall, reach, stale)
+  redo_links(@marks, @wall, reach, stale, edit @links)
+}
 
-  for at in @stale[..count] {
+inline fn redo_marks(lifts: [u8], wall: Separation, reach: Reach, stale: [u32], edit marks: [u8]) {
+  proved require marks.size == lifts.size, are_blocks(stale, marks.size - lanes)
+  proved require every lift in lifts { lift <= largest_lift }
+  proved require has_marks(lifts, marks, wall, reach, stale)
+  claim has_marks(lifts, marks, wall, reach, [])
+
+  for done, at in stale {
+    invariant has_marks(lifts, marks, wall, reach, stale[done..])
+
+    block = look_from_left(lifts[at - lanes..at + lanes], u8(wall % 2), reach)
+    store(edit marks, at, block)
+    prove every other in at..at + lanes {
+      marks[other] == mark_for(lifts, other, wall % 2, reach)
+    } by {
+      same_shadow(lifts, other, lifts[at - lanes..at + lanes], other - at + lanes, reach)
+    }
+  }
+}
+
+inline fn redo_links(marks: [u8], wall: Separation, reach: Reach, stale: [u32], edit links: [u8]) {
+  proved require links.size == marks.size, are_blocks(stale, links.size - lanes)
+  proved require every at in lanes..marks.size { marks[at] >= 2 * (wall % 2) }
+  proved require has_links(marks, links, wall, reach, stale)
+  claim has_links(marks, links, wall, reach, [])
+
+  for done, at in stale {
+    invariant has_links(marks, links, wall, reach, stale[done..])
+
     first_left_pixel = Int(at) - margin - Int(wall) / 2
-    links = look_from_right(@marks[at..at + 2 * lanes], u8(wall % 2), reach, first_left_pixel)
-    store(edit @links, at, links)
+    block = look_from_right(marks[at..at + 2 * lanes], u8(wall % 2), reach, first_left_pixel)
+    store(edit links, at, block)
+    prove every other in at..at + lanes {
+      links[other] == link_for(marks, other, wall % 2, reach, other - margin - wall / 2)
+    } by {
+      same_mark_seen(marks, other, marks[at..at + 2 * lanes], other - at, reach)
+    }
   }
 }
 
@@ -162,6 +225,13 @@ inline fn replace_lifts(
   edit stale: [u32],
 ) -> Size {
   require reliefs.size % lanes == 0, lifts.size % lanes == 0, lifts.size >= margin + reliefs.size
+  claim every at, lift in lifts {
+    lift
+      == if at < margin { (old lifts)[at] } else { lift_at(reliefs, lift_by_relief, at - margin) }
+  }
+
+  claim result <= stale.size, are_blocks(stale[..result], lifts.size)
+  claim lists_changes(old lifts, lifts, reach, lifts.size, stale[..result])
 
   first_lanes = (u64(1) << reach) - 1
   last_lanes = ~(~u64(0) >> reach)
@@ -169,6 +239,25 @@ inline fn replace_lifts(
   // The changes in a block settle whether the one before it is stale.
   var count: Size = 0, changes: u64 = 0, nearby: u64 = 0
   for block in 0..(lifts.size - margin) / lanes {
+    invariant count <= block, count <= stale.size
+    invariant every at, lift in lifts {
+      is_done = margin <= at < margin + lanes * block
+      lift == if is_done { lift_at(reliefs, lift_by_relief, at - margin) } else { (old lifts)[at] }
+    }
+
+    invariant are_blocks(stale[..count], lanes + lanes * block)
+    invariant every at in lanes..lanes + lanes * block {
+      is_same_near(old lifts, lifts, at, reach) or is_listed(stale[..count], at)
+    }
+
+    invariant every at in lanes + lanes * block..margin + lanes * block {
+      if lifts[at] != (old lifts)[at] { has_bit(changes, at - lanes - lanes * block) }
+    }
+
+    invariant every at in lanes + lanes * block - reach..margin + lanes * block {
+      if lifts[at] != (old lifts)[at] { nearby != 0 }
+    }
+
     at = margin + lanes * block
     var new = [u8(0); lanes]
     if block < reliefs.size / lanes {
@@ -197,9 +286,15 @@ inline fn replace_lifts(
 // counts.
 inline fn look_from_left(lifts: [u8], odd: u8, reach: Reach) -> Block {
   require lifts.size == 2 * lanes, odd <= 1
+  proved require every lift in lifts { lift <= largest_lift }
+  claim every k in 0..lanes { result[k] == mark_for(lifts, lanes + k, odd, reach) }
 
   var shadows = [i8(-2); lanes]
-  for back in reverse 1..=reach {
+  for back in reverse 1..reach + 1 {
+    invariant every k in 0..lanes {
+      shadows[k] == shadow(lifts, lanes + k - back + 1, reach + 1 - back)
+    }
+
     others = load(lifts, lanes - back)
     for k in 0..lanes { shadows[k] = max(shadows[k], i8.wrap(others[k])) -% 2 }
   }
@@ -223,10 +318,18 @@ inline fn look_from_left(lifts: [u8], odd: u8, reach: Reach) -> Block {
 // odd, so it links nothing, like a point that the left eye can't see.
 inline fn look_from_right(marks: [u8], odd: u8, reach: Reach, first_left_pixel: Int) -> Block {
   require marks.size == 2 * lanes, odd <= 1
+  proved require every mark in marks { mark >= 2 * odd }
+  claim every k in 0..lanes {
+    result[k] == link_for(marks, k, odd, reach, first_left_pixel + k)
+  }
 
   var seen = load(marks, 0), tops = [u8(3); lanes]
   for k in 0..lanes { seen[k] = min(seen[k], tops[k]) }
-  for step in 1..=reach {
+  for step in 1..reach + 1 {
+    invariant every k in 0..lanes {
+      tops[k] == 4 * step - 1 and seen[k] == mark_seen(marks, k, step - 1)
+    }
+
     others = load(marks, step)
     for k in 0..lanes {
       is_met = others[k] > tops[k]
