@@ -4,7 +4,7 @@
 // left, and chains never have to be merged or relinked.
 //
 // The links are found a block at a time, and only near the points that differ from the last row's.
-part proofs/lanes, proofs/stale
+part proofs/lanes, proofs/stale, proofs/links
 
 import masks
 import ./blocks { Block, lanes, load, store }
@@ -47,8 +47,9 @@ pub type Chains {
   claim @has_its_sizes(), @has_its_lifts()
   claim has_marks(@lifts, @marks, @wall, reach_of(@highest), [])
   claim has_links(@marks, @links, @wall, reach_of(@highest), [])
-  tested claim has_every_link(@separations(), @distances())
-  tested claim has_no_other_link(@separations(), @distances())
+  claim has_short_links(@links, @wall, @highest)
+  claim has_every_link(@separations(), @distances())
+  claim has_no_other_link(@separations(), @distances())
 
 spec fn Chains.has_its_sizes(self) -> Bool {
   size = margin + @width + lanes
@@ -72,20 +73,10 @@ spec fn Chains.has_its_lifts(self) -> Bool {
 // The separation that `Chains.new` was given for a relief.
 pub spec fn Chains.separation_for(self, relief: Relief) -> Int { @wall - @lift_by_relief[relief] }
 
-spec fn Chains.separations(self) -> List<Separation> {
-  List.filled_by(@width, column => @wall - u16(@lifts[margin + column]))
-}
+spec fn Chains.separations(self) -> List<Separation> { separations_of(@lifts, @wall) }
 
 // How far to the left of each pixel the one before it in its chain is, or 0 if it starts one.
-spec fn Chains.distances(self) -> List<u16> {
-  List.filled_by(@width, pixel => {
-    if pixel < @wall - @highest or @links[link_at(pixel, @wall)] == unlinked {
-      0
-    } else {
-      @wall - u16(@links[link_at(pixel, @wall)])
-    }
-  })
-}
+spec fn Chains.distances(self) -> List<u16> { distances_of(@links, @wall) }
 
 // Every visible pair is linked.
 spec fn has_every_link(separations: [Separation], distances: [u16]) -> Bool {
@@ -128,6 +119,7 @@ pub fn Chains.new(width: Size, separation_by_relief: [Separation; letter_relief 
   var links = List.filled(size, u8(0))
   links[..min(margin + wall / 2, size)].fill(unlinked)
   proof bare_wall_is_linked(lifts, marks, links, wall, reach_of(highest))
+  proof links_are_the_visible_pairs(lifts, marks, links, wall, highest)
   Chains {
     width,
     wall,
@@ -175,6 +167,7 @@ pub simd fn Chains.relink(edit self, reliefs: [Relief]) {
   redo_marks(@lifts, @wall, reach, stale, edit @marks)
   proof other_links_stay(old @lifts, @lifts, old @marks, @marks, @links, @wall, reach, stale)
   redo_links(@marks, @wall, reach, stale, edit @links)
+  proof links_are_the_visible_pairs(@lifts, @marks, @links, @wall, @highest)
 }
 
 inline fn redo_marks(lifts: [u8], wall: Separation, reach: Reach, stale: [u32], edit marks: [u8]) {

@@ -27,12 +27,12 @@ pub spec fn is_visible(separations: [Separation], column: Int) -> Bool {
 }
 
 // The lines from the two eyes close in on the point, each by half a column for a step of depth.
-spec fn left_eye_sees(separations: [Separation], column: Int) -> Bool {
+pub spec fn left_eye_sees(separations: [Separation], column: Int) -> Bool {
   pixel = column - separations[column] / 2
   pixel >= 0 and every depth in 0..separations[column] { depth < separations[pixel + depth / 2] }
 }
 
-spec fn right_eye_sees(separations: [Separation], column: Int) -> Bool {
+pub spec fn right_eye_sees(separations: [Separation], column: Int) -> Bool {
   pixel = column - separations[column] / 2 + separations[column]
   pixel < separations.size
     and every depth in 0..separations[column] { depth < separations[pixel - (depth + 1) / 2] }
