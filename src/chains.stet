@@ -4,7 +4,7 @@
 // left, and chains never have to be merged or relinked.
 //
 // The links are found a block at a time, and only near the points that differ from the last row's.
-part proofs/lanes, proofs/stale, proofs/links
+part proofs/lanes, proofs/stale, proofs/links, proofs/painting
 
 import masks
 import ./blocks { Block, lanes, load, store }
@@ -140,7 +140,15 @@ inline fn reach_of(highest: Lift) -> Reach { (highest + 1) / 2 }
 
 // Returns a pixel from which every one is linked as on a bare wall.
 pub inline fn Chains.bare_from(self) -> Size {
-  tested claim every pixel, distance in @distances() { pixel < result or distance == @wall }
+  claim result >= @wall
+  claim every pixel, distance in @distances() { pixel < result or distance == @wall }
+
+  prove every pixel in max(Int(@wall), @ink_end + reach_of(@highest) + (@wall + 1) / 2)..@width {
+    @links[link_place(pixel, @wall)] == 0
+  } by {
+    no_shadow(@lifts, link_place(pixel, @wall), reach_of(@highest))
+    prove last_met(@marks, link_place(pixel, @wall), reach_of(@highest)) == 0
+  }
 
   max(Int(@wall), @ink_end + reach_of(@highest) + (Int(@wall) + 1) / 2)
 }
@@ -346,8 +354,9 @@ inline fn look_from_right(marks: [u8], odd: u8, reach: Reach, first_left_pixel: 
 // along that chain.
 pub simd fn Chains.paint(self, edit colours: [u8]) {
   require colours.size <= @width
-  tested claim pairs_match(@separations(), colours)
-  tested claim keeps_other_noise(@distances(), old colours, colours)
+  claim pairs_match(@separations(), colours)
+  claim keeps_other_noise(@distances(), old colours, colours)
+  claim is_painted(@distances(), old colours, colours, colours.size)
 
   wall = Int(@wall)
   highest = @highest
@@ -360,7 +369,11 @@ pub simd fn Chains.paint(self, edit colours: [u8]) {
   before = load(@links, link_at(wall, wall) - lanes)
   has_early_links = highest > lanes or masks.bitmask_x64(k => before[k] != unlinked) != 0
   first = if has_early_links { wall - highest } else { wall }
+  spec distances = @distances()
+  prove every pixel in 0..min(first, end) { distances[pixel] == 0 }
   for pixel in first..(if has_blocks { wall } else { end }) {
+    invariant is_painted(distances, old colours, colours, pixel)
+
     lift = @links[link_at(pixel, @wall)]
     if lift != unlinked { colours[pixel] = colours[pixel - wall + lift] }
   }
@@ -370,11 +383,39 @@ pub simd fn Chains.paint(self, edit colours: [u8]) {
   // The last block overlaps the one before it, and gives those pixels the same colours again.
   links = @links[link_at(wall, @wall)..link_at(end, @wall)]
   last = end - wall - lanes
+  spec var done = wall
   for left in 0..last by lanes {
+    invariant done == wall + left, is_painted(distances, old colours, colours, done)
+
+    spec earlier = colours
     paint_block(load(links, left), wall, highest, left, edit colours)
+    proof block_is_painted(
+      distances,
+      old colours,
+      earlier,
+      colours,
+      load(links, left),
+      wall,
+      highest,
+      left,
+      done,
+    )
+    spec done += lanes
   }
 
+  spec earlier = colours
   paint_block(load(links, last), wall, highest, last, edit colours)
+  proof block_is_painted(
+    distances,
+    old colours,
+    earlier,
+    colours,
+    load(links, last),
+    wall,
+    highest,
+    last,
+    done,
+  )
 }
 
 // Both pixels of every visible pair are the same colour.
@@ -394,6 +435,9 @@ spec fn keeps_other_noise(distances: [u16], noise: [u8], colours: [u8]) -> Bool 
 // Paints the block that a bare wall would copy from `left`. Its links lead to the pixels from there
 // to a block past the highest lift, which two blocks cover, or at most three.
 inline fn paint_block(links: Block, wall: Size, highest: Lift, left: Size, edit colours: [u8]) {
+  proved require every k in 0..lanes { links[k] == unlinked or links[k] <= highest }
+  claim is_block_copied(old colours, colours, links, wall, left)
+
   near = load(colours, left)
   far = load(colours, left + highest)
   var painted = load(colours, left + wall), sources = [u8(0); lanes]
