@@ -10,6 +10,7 @@ import masks
 import ./blocks { Block, lanes, load, store }
 import ./geometry { Relief, letter_relief }
 import ./sight { Separation, is_visible, left_pixel, right_pixel }
+import ./speckles
 
 // A point's lift is how much smaller its separation is than the wall's. With lifts up to this, all
 // the numbers below fit in a byte. The letters' is 82 at 1200 dpi.
@@ -356,6 +357,10 @@ pub simd fn Chains.paint(self, edit colours: [u8]) {
   require colours.size <= @width
   claim pairs_match(@separations(), colours)
   claim keeps_other_noise(@distances(), old colours, colours)
+  claim if speckles.are_colours(old colours) { speckles.are_colours(colours) } by {
+    no_new_colours(@distances(), old colours, colours)
+  }
+
   claim is_painted(@distances(), old colours, colours, colours.size)
 
   wall = Int(@wall)

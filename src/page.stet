@@ -7,12 +7,12 @@ import ./geometry { Dpi, letter_relief }
 import ./layout
 import ./png_writer { Format, Palette }
 import ./sight { Separation }
-import ./speckles { Noise }
+import ./speckles { Colour, Noise, are_colours }
 
 // Black, white, sea blue and gold. Two are dark and two are light, so a grey print works too.
 const palette: Palette = [[0, 0, 0], [255, 255, 255], [0, 80, 160], [255, 200, 40]]
-const black: u8 = 0
-const white: u8 = 1
+const black: Colour = 0
+const white: Colour = 1
 
 // A white strip above the speckles holds two dots. These are in millimetres.
 const guide_height = 12
@@ -27,6 +27,7 @@ pub type Page {
   noise: Noise,
   colours: List<u8>,
 }
+  claim are_colours(@colours)
 
 pub fn Page.new(clue: Str, seed: u64, dpi: Dpi) -> Page fails layout.Refusal {
   width = geometry.pixels(geometry.page_width, dpi)
@@ -76,6 +77,8 @@ pub fn Page.draw_row(edit self, y: Size, edit packed: [u8]) {
 
 // The dots are as far apart as the wall's pairs, so a reader who sees three is looking at the wall.
 fn draw_guide_row(y: Size, dpi: Dpi, edit colours: [u8]) {
+  claim are_colours(colours)
+
   colours.fill(white)
   radius = geometry.pixels(guide_dot_radius, dpi)
   dy = y - geometry.pixels(guide_height, dpi) / 2

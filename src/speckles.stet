@@ -3,6 +3,26 @@
 import splitmix
 import ./blocks { lanes }
 
+pub type Colour = u8 where it < 4
+
+// The vector code reads and writes colours as plain bytes, so claims say that they're in range.
+pub spec fn are_colours(bytes: [u8]) -> Bool {
+  every byte in bytes { byte < 4 }
+}
+
+// The colour that a PNG's reader finds for a pixel of a packed row.
+pub spec fn colour_at(packed: [u8], pixel: Int) -> Int {
+  require 0 <= pixel < 4 * packed.size
+
+  byte = packed[pixel / 4]
+  match pixel % 4 {
+    0 => byte / 64
+    1 => byte / 16 % 4
+    2 => byte / 4 % 4
+    else => byte % 4
+  }
+}
+
 const packed_lanes = lanes / 4
 
 // This many rows' random words are made side by side.
@@ -54,6 +74,7 @@ inline fn make_words(seed: u64, band: Size, edit words: [u8]) {
 // its lowest bits up.
 pub simd fn Noise.fill(edit self, y: Size, edit colours: [u8]) {
   require colours.size % lanes == 0, 2 * colours.size <= @words.size
+  claim are_colours(colours)
 
   count = colours.size / 32
   if @band != y / band_height or @count < count {
@@ -64,42 +85,81 @@ pub simd fn Noise.fill(edit self, y: Size, edit colours: [u8]) {
 
   words = @words[8 * (y % band_height)..]
   for block in 0..colours.size / lanes {
+    invariant every pixel in 0..lanes * block { colours[pixel] < 4 }
+
     two_words = words[2 * lanes * block..2 * lanes * block + lanes + 8]
     var both = [u8(0); packed_lanes], fours = [u32(0); packed_lanes]
     both.store_le64(0, two_words.load_le64(0))
     both.store_le64(8, two_words.load_le64(lanes))
-    for k in 0..packed_lanes {
-      byte = u32(both[k])
-      pairs = byte | (byte << 12)
-      fours[k] = (pairs | (pairs <<% 6)) & 0x0303_0303
-    }
+    for k in 0..packed_lanes { fours[k] = spread(both[k]) }
 
-    for k in 0..packed_lanes { colours.store_le32(lanes * block + 4 * k, fours[k]) }
+    for k in 0..packed_lanes {
+      invariant every pixel in 0..lanes * block + 4 * k { colours[pixel] < 4 }
+
+      colours.store_le32(lanes * block + 4 * k, fours[k])
+    }
   }
+}
+
+// Gives each two bits of a byte, from the lowest up, a byte of their own.
+inline fn spread(byte: u8) -> u32 {
+  claim result
+    == byte % 4 + 0x100 * (byte / 4 % 4) + 0x1_0000 * (byte / 16 % 4) + 0x100_0000 * (byte / 64)
+
+  pairs = u32(byte) | (u32(byte) << 12)
+  (pairs | (pairs <<% 6)) & 0x0303_0303
 }
 
 pub simd fn pack(colours: [u8], edit packed: [u8]) {
   require colours.size % lanes == 0, colours.size <= 4 * packed.size
+  proved require are_colours(colours)
+  claim every pixel, colour in colours { colour_at(packed, pixel) == colour }
 
   for block in 0..colours.size / lanes {
+    invariant every at in 0..packed_lanes * block { packed[at] == byte_for(colours, at) }
+
     var fours = [u32(0); packed_lanes]
     for k in 0..packed_lanes { fours[k] = colours.load_le32(lanes * block + 4 * k) }
-
-    // The product has all four colours in its top byte, and nothing carries into it.
     for k in 0..packed_lanes {
-      packed[packed_lanes * block + k] = u8((fours[k] *% 0x4010_0401) >> 24)
+      invariant every at in 0..packed_lanes * block + k { packed[at] == byte_for(colours, at) }
+
+      packed[packed_lanes * block + k] = gather(fours[k])
+      spec first = lanes * block + 4 * k
+      proof gathers(colours[first], colours[first + 1], colours[first + 2], colours[first + 3])
     }
   }
+}
+
+// The product has all four colours in its top byte, and nothing carries into it.
+inline fn gather(four: u32) -> u8 { u8((four *% 0x4010_0401) >> 24) }
+
+proof fn gathers(a: Colour, b: Colour, c: Colour, d: Colour) {
+  claim gather(u32(a + 0x100 * b + 0x1_0000 * c + 0x100_0000 * d)) == 64 * a + 16 * b + 4 * c + d
+}
+
+spec fn byte_for(colours: [u8], at: Int) -> Int {
+  require 0 <= at, 4 * at + 4 <= colours.size
+
+  64 * colours[4 * at] + 16 * colours[4 * at + 1] + 4 * colours[4 * at + 2] + colours[4 * at + 3]
 }
 
 // Fills the bytes from `start` on with copies of the `period` bytes before it.
 pub fn repeat(start: Size, period: Size, edit packed: [u8]) {
   require 0 < period <= start <= packed.size
+  claim every at, byte in packed {
+    byte == if at < start { (old packed)[at] } else { packed[at - period] }
+  }
 
   // Each copy doubles what the next can take.
   from = start - period
   var done = start
   while done < packed.size {
+    invariant start <= done <= packed.size
+    invariant every at in 0..start { packed[at] == (old packed)[at] }
+    invariant every at in start..done { packed[at] == packed[at - period] }
+    invariant done == packed.size
+      or every at in from..start { packed[at] == packed[at + done - start] }
+
     count = min(done - from, packed.size - done)
     packed.copy_items(from, done, count)
     done += count

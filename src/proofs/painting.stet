@@ -55,3 +55,10 @@ proof fn block_is_painted(
 
   prove every pixel in 0..min(left + wall, after.size) { after[pixel] == before[pixel] }
 }
+
+proof fn no_new_colours(distances: [u16], noise: [u8], colours: [u8]) {
+  require is_painted(distances, noise, colours, colours.size), speckles.are_colours(noise)
+  claim speckles.are_colours(colours)
+
+  prove every pixel in 0..colours.size { colours[pixel] < 4 }
+}
