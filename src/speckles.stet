@@ -1,5 +1,7 @@
 // A row of speckles has one of four colours for each pixel. It's drawn with a byte for each pixel,
 // and then packed as a PNG has it, with four to a byte and the leftmost in the highest bits.
+part proofs/noise
+
 import splitmix
 import ./blocks { lanes }
 
@@ -31,12 +33,26 @@ const band_height = 8
 // A page's noise. Row number y has the words of `random.stream(seed, y)`, which is xoshiro256**
 // seeded by SplitMix64. Those are written out here, so that each lane can run one row's.
 pub type Noise {
-  seed: u64,
+  pub readonly seed: u64,
 
   // The first `count` words of each row of a band. A block has one word for each row.
   band: Size = 0,
   count: Size = 0,
   words: List<u8>,
+}
+  claim has_words(@words, @seed, @band, lanes * @count)
+
+// A pixel's own random colour. Each word colours 32 pixels, from its lowest bits up.
+pub spec fn noise_at(seed: u64, y: Int, pixel: Int) -> Int {
+  require pixel >= 0
+
+  byte = noise_byte(seed, y, pixel / 4)
+  match pixel % 4 {
+    0 => byte % 4
+    1 => byte / 4 % 4
+    2 => byte / 16 % 4
+    else => byte / 64
+  }
 }
 
 pub fn Noise.new(seed: u64, width: Size) -> Noise {
@@ -44,9 +60,16 @@ pub fn Noise.new(seed: u64, width: Size) -> Noise {
 }
 
 inline fn make_words(seed: u64, band: Size, edit words: [u8]) {
+  claim has_words(words, seed, band, words.size / lanes * lanes)
+
   var a = [u64(0); band_height], b = [u64(0); band_height]
   var c = [u64(0); band_height], d = [u64(0); band_height]
   for k in 0..band_height {
+    invariant every done in 0..k {
+      Generator { a: a[done], b: b[done], c: c[done], d: d[done] }
+        == generator(seed, band * band_height + done, 0)
+    }
+
     var seeder = seed +% u64(band * band_height + k) *% (4 *% splitmix.increment)
     a[k] = splitmix.next(edit seeder)
     b[k] = splitmix.next(edit seeder)
@@ -55,8 +78,20 @@ inline fn make_words(seed: u64, band: Size, edit words: [u8]) {
   }
 
   for at in 0..words.size / lanes {
+    invariant has_words(words, seed, band, lanes * at)
+    invariant every k in 0..band_height {
+      Generator { a: a[k], b: b[k], c: c[k], d: d[k] }
+        == generator(seed, band * band_height + k, at)
+    }
+
     var next = [u64(0); band_height]
     for k in 0..band_height {
+      invariant every done in 0..k { next[done] == word(seed, band * band_height + done, at) }
+      invariant every row in 0..band_height {
+        Generator { a: a[row], b: b[row], c: c[row], d: d[row] }
+          == generator(seed, band * band_height + row, if row < k { at + 1 } else { at })
+      }
+
       turned = (b[k] +% (b[k] <<% 2)).rotate_left(7)
       next[k] = turned +% (turned <<% 3)
       (mixed_c, mixed_d) = (c[k] ^ a[k], d[k] ^ b[k])
@@ -66,15 +101,19 @@ inline fn make_words(seed: u64, band: Size, edit words: [u8]) {
       d[k] = mixed_d.rotate_left(45)
     }
 
-    for k in 0..band_height { words.store_le64(lanes * at + 8 * k, next[k]) }
+    for k in 0..band_height {
+      invariant has_words(words, seed, band, lanes * at + 8 * k)
+
+      words.store_le64(lanes * at + 8 * k, next[k])
+    }
   }
 }
 
-// Gives the first pixels of row number `y` their random colours. Each word colours 32 pixels, from
-// its lowest bits up.
+// Gives the first pixels of row number `y` their random colours.
 pub simd fn Noise.fill(edit self, y: Size, edit colours: [u8]) {
   require colours.size % lanes == 0, 2 * colours.size <= @words.size
   claim are_colours(colours)
+  claim every pixel, colour in colours { colour == noise_at(@seed, y, pixel) }
 
   count = colours.size / 32
   if @band != y / band_height or @count < count {
@@ -85,16 +124,18 @@ pub simd fn Noise.fill(edit self, y: Size, edit colours: [u8]) {
 
   words = @words[8 * (y % band_height)..]
   for block in 0..colours.size / lanes {
-    invariant every pixel in 0..lanes * block { colours[pixel] < 4 }
+    invariant has_noise(colours, @seed, y, lanes * block)
 
     two_words = words[2 * lanes * block..2 * lanes * block + lanes + 8]
     var both = [u8(0); packed_lanes], fours = [u32(0); packed_lanes]
     both.store_le64(0, two_words.load_le64(0))
     both.store_le64(8, two_words.load_le64(lanes))
+    prove every k in 0..packed_lanes { both[k] == two_words[k / 8 * lanes + k % 8] }
+    prove every k in 0..packed_lanes { both[k] == noise_byte(@seed, y, packed_lanes * block + k) }
     for k in 0..packed_lanes { fours[k] = spread(both[k]) }
 
     for k in 0..packed_lanes {
-      invariant every pixel in 0..lanes * block + 4 * k { colours[pixel] < 4 }
+      invariant has_noise(colours, @seed, y, lanes * block + 4 * k)
 
       colours.store_le32(lanes * block + 4 * k, fours[k])
     }
