@@ -13,7 +13,7 @@ import ./sight { Separation, is_visible, left_pixel, right_pixel }
 import ./speckles
 
 // A point's lift is how much smaller its separation is than the wall's. With lifts up to this, all
-// the numbers below fit in a byte. The letters' is 82 at 1200 dpi.
+// the numbers below fit in a byte. The letters' is 78 at 1200 dpi.
 const largest_lift = 120
 type Lift = Int where 0 <= it <= largest_lift
 type Reach = Int where 0 <= it <= largest_lift / 2
@@ -25,7 +25,7 @@ const unlinked = 255
 
 // The chains of one row. It's reused for the next, so that a page needs no more memory than a row.
 pub type Chains {
-  width: Size,
+  pub readonly width: Size,
   pub readonly wall: Separation,
   highest: Lift,
   lift_by_relief: Block,
@@ -74,20 +74,20 @@ spec fn Chains.has_its_lifts(self) -> Bool {
 // The separation that `Chains.new` was given for a relief.
 pub spec fn Chains.separation_for(self, relief: Relief) -> Int { @wall - @lift_by_relief[relief] }
 
-spec fn Chains.separations(self) -> List<Separation> { separations_of(@lifts, @wall) }
+pub spec fn Chains.separations(self) -> List<Separation> { separations_of(@lifts, @wall) }
 
 // How far to the left of each pixel the one before it in its chain is, or 0 if it starts one.
-spec fn Chains.distances(self) -> List<u16> { distances_of(@links, @wall) }
+pub spec fn Chains.distances(self) -> List<u16> { distances_of(@links, @wall) }
 
 // Every visible pair is linked.
-spec fn has_every_link(separations: [Separation], distances: [u16]) -> Bool {
+pub spec fn has_every_link(separations: [Separation], distances: [u16]) -> Bool {
   every column, separation in separations {
     if is_visible(separations, column) { distances[right_pixel(column, separation)] == separation }
   }
 }
 
 // Every link is that of a visible pair.
-spec fn has_no_other_link(separations: [Separation], distances: [u16]) -> Bool {
+pub spec fn has_no_other_link(separations: [Separation], distances: [u16]) -> Bool {
   every pixel, distance in distances {
     column = pixel - (distance + 1) / 2
     distance == 0 or (is_visible(separations, column) and separations[column] == distance)
@@ -98,6 +98,7 @@ spec fn has_no_other_link(separations: [Separation], distances: [u16]) -> Bool {
 pub fn Chains.new(width: Size, separation_by_relief: [Separation; letter_relief + 1]) -> Chains {
   require width % lanes == 0
   require separation_by_relief.all(it => 0 <= separation_by_relief[0] - it <= largest_lift)
+  claim result.width == width
   claim every relief: Relief {
     result.separation_for(relief) == separation_by_relief[relief]
   }

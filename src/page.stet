@@ -1,13 +1,15 @@
 // Draws a clue's page, a row at a time.
+part proofs/rows
+
 import crc
 import ./blocks { lanes }
 import ./chains { Chains }
 import ./depth_map { DepthMap }
-import ./geometry { Dpi, letter_relief }
+import ./geometry { Dpi, Relief, letter_relief }
 import ./layout
 import ./png_writer { Format, Palette }
-import ./sight { Separation }
-import ./speckles { Colour, Noise, are_colours }
+import ./sight { Separation, is_visible, left_pixel, right_pixel }
+import ./speckles { Colour, Noise, are_colours, colour_at, noise_at }
 
 // Black, white, sea blue and gold. Two are dark and two are light, so a grey print works too.
 const palette: Palette = [[0, 0, 0], [255, 255, 255], [0, 80, 160], [255, 200, 40]]
@@ -27,9 +29,16 @@ pub type Page {
   noise: Noise,
   colours: List<u8>,
 }
-  claim are_colours(@colours)
+  claim are_colours(@colours), @format.width <= @colours.size, @colours.size == @chains.width
+  claim every relief: Relief {
+    @chains.separation_for(relief) == geometry.separation(relief, @format.dpi)
+  }
 
 pub fn Page.new(clue: Str, seed: u64, dpi: Dpi) -> Page fails layout.Refusal {
+  claim if succeeds {
+    result.format.dpi == dpi and result.noise.seed == seed ^ (u64(crc.crc32(0, clue)) << 32)
+  }
+
   width = geometry.pixels(geometry.page_width, dpi)
   height = geometry.pixels(geometry.page_height, dpi)
   var separation_by_relief: [Separation; letter_relief + 1] = [1; letter_relief + 1]
@@ -50,6 +59,13 @@ pub fn Page.new(clue: Str, seed: u64, dpi: Dpi) -> Page fails layout.Refusal {
 
 // Packs row number `y`, which doesn't depend on any that were drawn before it.
 pub fn Page.draw_row(edit self, y: Size, edit packed: [u8]) {
+  require @format.width <= 4 * packed.size
+  claim @format == old @format, @noise.seed == old @noise.seed
+  claim if y >= geometry.pixels(guide_height, @format.dpi) {
+    shows_every_pair(scene_of(@depths.row(y), @format), packed)
+      and is_otherwise_noise(scene_of(@depths.row(y), @format), @noise.seed, y, packed)
+  }
+
   if y < geometry.pixels(guide_height, @format.dpi) {
     draw_guide_row(y, @format.dpi, edit @colours[..@format.width])
     speckles.pack(@colours, edit packed)
@@ -72,7 +88,58 @@ pub fn Page.draw_row(edit self, y: Size, edit packed: [u8]) {
   @noise.fill(y, edit colours)
   @chains.paint(edit colours)
   speckles.pack(colours, edit packed)
-  if drawn < @format.width { speckles.repeat(drawn / 4, period / 4, edit packed) }
+  spec distances = @chains.distances()
+  prove follows_links(distances, @noise.seed, y, packed, drawn)
+  if drawn < @format.width {
+    spec before = packed
+    speckles.repeat(drawn / 4, period / 4, edit packed)
+    proof repeating_follows_links(
+      distances,
+      @noise.seed,
+      y,
+      before,
+      packed,
+      wall,
+      period,
+      @chains.bare_from(),
+      drawn,
+      @format.width,
+    )
+  }
+
+  spec scene = scene_of(@depths.row(y), @format)
+  prove every column in 0..scene.size { scene[column] == @chains.separations()[column] }
+  proof links_give_the_rules(scene, @chains.separations(), distances, @noise.seed, y, packed)
+}
+
+// The separations across the page, for a row of the depth map.
+spec fn scene_of(reliefs: [Relief], format: Format) -> List<Separation> {
+  List.filled_by(format.width, column => {
+    geometry.separation(if column < reliefs.size { reliefs[column] } else { 0 }, format.dpi)
+  })
+}
+
+// Both pixels of every visible pair are the same colour.
+spec fn shows_every_pair(scene: [Separation], packed: [u8]) -> Bool {
+  scene.size <= 4 * packed.size and every column, separation in scene {
+    if is_visible(scene, column) {
+      colour_at(packed, left_pixel(column, separation))
+        == colour_at(packed, right_pixel(column, separation))
+    }
+  }
+}
+
+// Every other pixel has its own noise, so nothing else is tied together.
+spec fn is_otherwise_noise(scene: [Separation], seed: u64, y: Int, packed: [u8]) -> Bool {
+  scene.size <= 4 * packed.size and every pixel in 0..scene.size {
+    is_right_pixel(scene, pixel) or colour_at(packed, pixel) == noise_at(seed, y, pixel)
+  }
+}
+
+spec fn is_right_pixel(scene: [Separation], pixel: Int) -> Bool {
+  any column, separation in scene {
+    is_visible(scene, column) and right_pixel(column, separation) == pixel
+  }
 }
 
 // The dots are as far apart as the wall's pairs, so a reader who sees three is looking at the wall.
@@ -84,7 +151,7 @@ fn draw_guide_row(y: Size, dpi: Dpi, edit colours: [u8]) {
   dy = y - geometry.pixels(guide_height, dpi) / 2
   wall = geometry.separation(0, dpi)
   middle = colours.size / 2
-  for centre in [sight.left_pixel(middle, wall), sight.right_pixel(middle, wall)] {
+  for centre in [left_pixel(middle, wall), right_pixel(middle, wall)] {
     for dx in -radius..=radius {
       // Adding the radius rounds off the single pixels that would stick out on four sides.
       if dx * dx + dy * dy < radius * radius + radius { colours[centre + dx] = black }

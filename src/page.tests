@@ -1,3 +1,4 @@
+import random
 import ./plain
 
 fn row(edit page: Page, y: Size) -> List<u8> {
@@ -35,6 +36,41 @@ test "real rows are coloured as the plain version colours them" {
     noise = plain.noise(7 ^ (u64(crc.crc32(0, "under the oak")) << 32), y, page.format.width)
     expect row(edit page, y) == plain.painted(separations, noise)
   }
+}
+
+// Their letters end in different places, from near the middle of the page to the edge of its box.
+const clues = ["!", "W", "a\nmuch longer\n1", "hippopotamus....", "dig by the old oak, then run!"]
+
+// Merging chains would be too slow for the widest rows, so this checks the two rules themselves.
+fn expect_rules(clue: Str, seed: u64, dpi: Dpi, ys: [Int]) {
+  var page = Page.new(clue, seed, dpi)
+  width = page.format.width
+  for y in ys {
+    reliefs = plain.reliefs(layout.lay_out(clue), y, dpi, width)
+    separations = reliefs.map(relief => geometry.separation(relief, dpi))
+    colours = row(edit page, y)
+    var expected = plain.noise(seed ^ (u64(crc.crc32(0, clue)) << 32), y, width)
+    for column in 0..width {
+      (left, right) = plain.visible_pair(separations, column) else continue
+      expected[right] = colours[left]
+    }
+
+    expect colours == expected
+  }
+}
+
+test "any row has its pairs and otherwise its noise, to the end" (seed: u64) {
+  var rng = random.new(seed)
+  dpi = rng.between(50, 330)
+  ys = List.filled_by(3, _ => geometry.pixels(u16(rng.between(60, 135)), dpi))
+  expect_rules(clues[rng.below(clues.size)], seed, dpi, ys)
+}
+
+test "so do the rows of the finest pages" {
+  // The wall's separations are 1171, 1174 and 1488, and the letters' lifts are 62, 61 and 78.
+  dpi = each(944, 947, 1200)
+  ys = [geometry.pixels(98, dpi), geometry.pixels(geometry.page_height, dpi) - 1]
+  expect_rules(each("W", "hippopotamus...."), 7, dpi, ys)
 }
 
 test "the same clue and seed give the same rows, in whatever order they're drawn" {

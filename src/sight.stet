@@ -87,6 +87,16 @@ pub proof fn right_rule(separations: [Separation], column: Size) {
   }
 }
 
+// Cutting the paper short hides only the points whose right pixels are cut off.
+pub proof fn narrower_paper(narrow: [Separation], wide: [Separation], column: Size) {
+  require narrow.is_prefix_of(wide), column < narrow.size
+  claim is_visible(narrow, column)
+    == (is_visible(wide, column) and right_pixel(column, wide[column]) < narrow.size)
+
+  prove every other in 0..narrow.size { narrow[other] == wide[other] }
+  prove left_eye_sees(narrow, column) == left_eye_sees(wide, column)
+}
+
 proof fn right_line_is_clear_at(separations: [Separation], column: Size, depth: Int) {
   require column < separations.size, right_eye_sees(separations, column)
   require 0 <= depth < separations[column]
