@@ -5,12 +5,14 @@
 // Capitals run from y = 0 at the top to y = cap_height, and x starts at 0.
 pub const cap_height = 8
 
-pub data Point { x: Int, y: Int }
+// Tails go one unit below the capitals.
+pub type Coordinate = Int where 0 <= it <= cap_height + 1
+pub data Point { x: Coordinate, y: Coordinate }
 
 // A straight line of the pen. It's a dot if its ends are the same.
 pub data Stroke { from: Point, to: Point }
 
-pub data Glyph { width: Int, strokes: List<Stroke> }
+pub data Glyph { width: Coordinate, strokes: List<Stroke> }
 
 // Each pair of digits is the x and y of a point. The pen lifts at a comma.
 table outline(character: Char) -> Str? {
@@ -81,16 +83,30 @@ fn plain_form(character: Char) -> Char {
 
 // Returns none if the font can't draw the character. A small letter is drawn as a capital.
 pub fn glyph(character: Char) -> Glyph? {
+  claim if result is some(drawn) { are_within(drawn.strokes, drawn.width) }
+
   paths = try outline(plain_form(character))
-  var strokes = List<Stroke>(), width = 0
+  var strokes = List<Stroke>(), width: Coordinate = 0
   for path in paths.split(',') {
+    invariant are_within(strokes, width)
+
     points = path.words().map(digits => Point { x: digits[0] - '0', y: digits[1] - '0' })
-    for at in 1..points.size {
-      strokes.push(Stroke { from: points[at - 1], to: points[at] })
+    for at, point in points {
+      invariant are_within(strokes, width), every done in 0..at { points[done].x <= width }
+
+      width = max(width, point.x)
     }
 
-    for point in points { width = max(width, point.x) }
+    for at in 1..points.size {
+      invariant are_within(strokes, width)
+
+      strokes.push(Stroke { from: points[at - 1], to: points[at] })
+    }
   }
 
   Glyph { width, strokes }
+}
+
+pub spec fn are_within(strokes: [Stroke], width: Int) -> Bool {
+  every stroke in strokes { stroke.from.x <= width and stroke.to.x <= width }
 }

@@ -1,9 +1,15 @@
 // The page, the reader and the scene behind the paper. Lengths are in millimetres.
-import ./sight { Separation }
+import ./sight { Separation, is_visible, left_pixel, right_pixel }
 
 // On its side, this fits both A4 and US Letter paper, with room for a printer's margins.
 pub const page_width = 254
 pub const page_height = 184
+
+// A white strip above the speckles holds two dots.
+pub const guide_height = 12
+
+// Letters keep this far from the paper's sides, which would hide them from one eye.
+pub const side_margin = 18
 
 const between_eyes = 63
 const eyes_to_paper = 400
@@ -31,4 +37,37 @@ pub fn separation(relief: Relief, dpi: Dpi) -> Separation {
   numerator = between_eyes * behind_paper * dpi * 10
   denominator = (eyes_to_paper + behind_paper) * 254
   u16((numerator + denominator / 2) / denominator)
+}
+
+// The centre of a column's pixel is between the side margins.
+spec fn is_between_margins(column: Int, dpi: Dpi) -> Bool {
+  10 * side_margin * dpi <= 127 * (2 * column + 1) <= 10 * (page_width - side_margin) * dpi
+}
+
+// Between the margins, the paper's sides hide nothing, at any depth.
+pub proof fn pair_is_on_the_paper(column: Size, relief: Relief, dpi: Dpi) {
+  require is_between_margins(column, dpi)
+  claim left_pixel(column, separation(relief, dpi)) >= 0
+  claim right_pixel(column, separation(relief, dpi)) < pixels(page_width, dpi)
+
+  letters_are_nearest(relief, dpi)
+}
+
+// Nor does anything else hide the flat top of a letter, whatever the rest of its row has.
+pub proof fn tops_are_visible(scene: [Separation], column: Size, dpi: Dpi) {
+  require scene.size == pixels(page_width, dpi), is_between_margins(column, dpi)
+  require every other in scene { other >= separation(letter_relief, dpi) }
+  require scene[column] == separation(letter_relief, dpi)
+  claim is_visible(scene, column)
+
+  pair_is_on_the_paper(column, letter_relief, dpi)
+}
+
+// The letters stand out from the wall at any resolution, and nothing is nearer than their tops.
+pub proof fn letters_are_nearest(relief: Relief, dpi: Dpi) {
+  claim separation(letter_relief, dpi) <= separation(relief, dpi) <= separation(0, dpi) by {
+    cases relief
+  }
+
+  claim separation(letter_relief, dpi) + 3 <= separation(0, dpi)
 }

@@ -1,23 +1,27 @@
 // Wraps a clue into centred lines, in the largest letters that fit the page.
+part proofs/fitting
+
 import ./font { Glyph }
-import ./geometry
+import ./geometry { guide_height, page_height, page_width, side_margin }
 
 // The box that the ink stays in, in millimetres. Its side margins are wider than half the wall's
 // separation, so that both pixels of every letter's points are on the paper.
 const box_width = 216
 const box_height = 156
-const box_centre = Spot { x: F64(geometry.page_width) / 2.0, y: 98.0 }
+const box_centre = Spot { x: F64(page_width) / 2.0, y: 98.0 }
 
 // These are in the font's units. Gaps are between the middles of strokes, and not their edges.
 const pen_width = 2
 const letter_gap = 4
 const word_gap = 9
 const line_gap = 5
+const line_pitch = font.cap_height + line_gap
 
 // The length of one of the font's units, in tenths of a millimetre. The smallest gives letters that
 // are 16 mm tall. Below that, their strokes are lost in the speckles.
 const smallest_scale = 16
 const largest_scale = 70
+type Scale = Int where smallest_scale <= it <= largest_scale
 
 // A place on the page, in millimetres from its top left corner.
 pub data Spot { x: F64, y: F64 }
@@ -44,12 +48,36 @@ type Word { text: Str, width: Int, starts_line: Bool }
 // A line has the words from `first` up to `end`.
 type Line { first: Size, end: Size, width: Int }
 
+// The pen's ink at this spot is on the paper, well below the guide dots, and far enough from the
+// sides for both eyes to see it.
+spec fn is_in_view(spot: Spot, radius: F64) -> Bool {
+  F64(side_margin) <= spot.x - radius
+    and spot.x + radius <= F64(page_width - side_margin)
+    and F64(guide_height + 7) <= spot.y - radius
+    and spot.y + radius <= F64(page_height)
+}
+
+spec fn are_in_view(strokes: [PenStroke], radius: F64) -> Bool {
+  every stroke in strokes {
+    is_in_view(stroke.from, radius) and is_in_view(stroke.to, radius)
+  }
+}
+
 // A line break in the clue starts a new line on the page.
 pub fn lay_out(clue: Str) -> Lettering fails Refusal {
+  claim if succeeds { are_in_view(result.strokes, result.pen_radius) }
+
+  // A capital's ink is ten of these tall.
+  claim if succeeds { 1.6 <= result.pen_radius <= 7.0 }
+
   var words = List<Word>()
   for line in clue.lines() {
+    invariant are_measured(words)
+
     before = words.size
     for text in line.words() {
+      invariant are_measured(words)
+
       words.push(Word { text, width: measure(text), starts_line: words.size == before })
     }
   }
@@ -69,8 +97,15 @@ fn glyph_for(character: Char) -> Glyph fails Refusal {
 }
 
 fn measure(word: Str) -> Int fails Refusal {
+  claim if succeeds { result == advance(word.chars.remaining()) - letter_gap }
+
   var width = -letter_gap
-  for character in word.chars { width += letter_gap + glyph_for(character).width }
+  for character in word.chars {
+    invariant width + advance(_rest.chars.remaining())
+      == advance(word.chars.remaining()) - letter_gap
+
+    width += letter_gap + glyph_for(character).width
+  }
 
   if not fits(width, smallest_scale, box_width) { fail :long_word(word) }
   width
@@ -79,13 +114,17 @@ fn measure(word: Str) -> Int fails Refusal {
 // Whether strokes that span this many of the font's units keep their ink within `room` millimetres.
 fn fits(span: Int, scale: Int, room: Int) -> Bool { (span + pen_width) * scale <= room * 10 }
 
-fn height(line_count: Size) -> Int { line_count * (font.cap_height + line_gap) - line_gap }
+fn height(line_count: Size) -> Int { line_count * line_pitch - line_gap }
 
 // Puts as many words on each line as fit. Returns none if a word is too wide for the page, or the
 // lines are too many.
-fn wrap(words: [Word], scale: Int) -> List<Line>? {
+fn wrap(words: [Word], scale: Scale) -> List<Line>? {
+  claim if result is some(lines) { is_wrapped(words, lines, scale, words.size) }
+
   var lines = List<Line>()
   for at, word in words {
+    invariant is_wrapped(words, lines, scale, at)
+
     if not word.starts_line
         and edit lines.last() is some(line)
         and fits(line.width + word_gap + word.width, scale, box_width) {
@@ -102,18 +141,37 @@ fn wrap(words: [Word], scale: Int) -> List<Line>? {
   lines
 }
 
-fn place(words: [Word], lines: [Line], scale: Int) -> Lettering fails Refusal {
+fn place(words: [Word], lines: [Line], scale: Scale) -> Lettering fails Refusal {
+  proved require are_measured(words), is_wrapped(words, lines, scale, words.size)
+  claim if succeeds { are_in_view(result.strokes, result.pen_radius) }
+  claim if succeeds { 1.6 <= result.pen_radius <= 7.0 }
+
   unit = F64(scale) / 10.0
+  pen_radius = F64(pen_width) / 2.0 * unit
+  prove 1.6 <= pen_radius <= 7.0 by { cases scale }
   var strokes = List<PenStroke>()
   for number, line in lines {
-    top = F64(number * (font.cap_height + line_gap)) - F64(height(lines.size)) / 2.0
+    invariant are_in_view(strokes, pen_radius)
+
     var offset = 0
-    for word in words[line.first..line.end] {
-      for character in word.text.chars {
+    for at in line.first..line.end {
+      invariant are_in_view(strokes, pen_radius), offset == span(words, line.first, at)
+
+      proof span_grows(words, line.first, at, line.end)
+      proof span_grows(words, line.first, at + 1, line.end)
+      for character in words[at].text.chars {
+        invariant are_in_view(strokes, pen_radius), offset >= 0
+        invariant offset + advance(_rest.chars.remaining()) + word_gap - letter_gap
+          == span(words, line.first, at + 1)
+
         glyph = glyph_for(character)
-        left = F64(offset) - F64(line.width) / 2.0
-        corner = Spot { x: box_centre.x + left * unit, y: box_centre.y + top * unit }
+        corner = corner_of(offset, line.width, number, lines.size, unit)
+        prove offset + glyph.width <= line.width
         for stroke in glyph.strokes {
+          invariant are_in_view(strokes, pen_radius)
+
+          proof point_is_in_view(stroke.from, offset, line.width, number, lines.size, scale)
+          proof point_is_in_view(stroke.to, offset, line.width, number, lines.size, scale)
           strokes.push(PenStroke {
             from: on_page(stroke.from, corner, unit),
             to: on_page(stroke.to, corner, unit),
@@ -127,7 +185,14 @@ fn place(words: [Word], lines: [Line], scale: Int) -> Lettering fails Refusal {
     }
   }
 
-  Lettering { pen_radius: F64(pen_width) / 2.0 * unit, strokes }
+  Lettering { pen_radius, strokes }
+}
+
+// Returns the top left corner of a glyph that's `offset` units along line number `number`.
+fn corner_of(offset: Int, line_width: Int, number: Size, line_count: Size, unit: F64) -> Spot {
+  left = F64(offset) - F64(line_width) / 2.0
+  top = F64(number * line_pitch) - F64(height(line_count)) / 2.0
+  Spot { x: box_centre.x + left * unit, y: box_centre.y + top * unit }
 }
 
 fn on_page(point: font.Point, corner: Spot, unit: F64) -> Spot {

@@ -43,7 +43,30 @@ table Piece | text: Str {
 }
 
 test "every stroke of an accepted clue is drawn, where both eyes can see it" (pieces: List<Piece>) {
-  clue = pieces.map(piece => piece.text).join("")
+  expect_in_view(pieces.map(piece => piece.text).join(""))
+}
+
+// Any printable character that the font has, with enough spaces and breaks that most clues fit.
+test "so is every stroke of any other characters" (codes: List<u8>) {
+  var clue = ""
+  for code in codes {
+    character = Char(u8(' ' + code % 95))
+    if font.glyph(character) is not none { clue.push_char(character) }
+    if code >= 190 {
+      clue.add(if code % 4 == 0 { "\n" } else { " " })
+    }
+  }
+
+  expect_in_view(clue)
+}
+
+test "so are the tails on the last of each number of lines" {
+  clue = "Q,\n".repeat(each(1..8))
+  expect lay_out(clue) succeeds
+  expect_in_view(clue)
+}
+
+fn expect_in_view(clue: Str) {
   lettering = lay_out(clue) catch _ { return }
   glyphs = clue.char_list().filter_map(character => font.glyph(character))
   expect lettering.strokes.size == glyphs.sum(glyph => glyph.strokes.size)

@@ -5,7 +5,7 @@ import crc
 import ./blocks { lanes }
 import ./chains { Chains }
 import ./depth_map { DepthMap }
-import ./geometry { Dpi, Relief, letter_relief }
+import ./geometry { Dpi, Relief, guide_height, letter_relief }
 import ./layout
 import ./png_writer { Format, Palette }
 import ./sight { Separation, is_visible, left_pixel, right_pixel }
@@ -16,8 +16,7 @@ const palette: Palette = [[0, 0, 0], [255, 255, 255], [0, 80, 160], [255, 200, 4
 const black: Colour = 0
 const white: Colour = 1
 
-// A white strip above the speckles holds two dots. These are in millimetres.
-const guide_height = 12
+// This is in millimetres.
 const guide_dot_radius = 2
 
 pub type Page {
