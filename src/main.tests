@@ -1,6 +1,6 @@
 // These tests run the real main on a simulated machine.
 import server/scenarios {
-  CommandResult, check_all_or_nothing, read_file, read_file_bytes, run_command,
+  CommandResult, check_all_or_nothing, main_host, read_file, read_file_bytes, run_command,
 }
 
 fn with_tool(scene: fn()) {
@@ -71,4 +71,26 @@ test "a picture that can't be written exits with 3" with scenarios {
 
 test "whatever fails, the file is the old page or the whole new one" with scenarios {
   with_tool(() => check_all_or_nothing("oak --dpi 50 -o old.png"))
+}
+
+test "so it is if the failure comes after some of the page was written" with scenarios {
+  with_tool(() => {
+    // src/output.stet flushes at every 64 KB.
+    expect picture("oak").size > 2 * 64 * 1024
+    check_all_or_nothing("oak -o old.png")
+  })
+}
+
+test "a disk that fills up at any flush leaves only the old page" with scenarios {
+  with_tool(() => {
+    free_kb = each(32, 96, 160)
+    main_host().edit_disk(disk => { disk.free_bytes = free_kb * 1024 })
+    expect run_command("oak -o old.png") == CommandResult {
+      exit_code: 3,
+      stderr: "stereogram: couldn't write the picture: \"old.png\": the disk is full\n",
+    }
+
+    expect read_file("old.png") == "an earlier page"
+    main_host().edit_disk(disk => { expect disk.files.size == 1 })
+  })
 }
