@@ -1,0 +1,42 @@
+#!/usr/bin/env python3
+"""Checks that the built program's peak memory doesn't grow with the page."""
+import ctypes
+import os
+import subprocess
+import sys
+
+PROGRAM = os.environ["PROGRAM"]
+FULL_PAGE = "\n".join(["8S8S8S8S8S8S8"] * 7)
+PR_SET_CHILD_SUBREAPER = 36
+
+if sys.platform != "linux":
+    with open(os.environ["SKIP_FILE"], "w") as reason:
+        reason.write("it measures memory in a way that needs Linux")
+    sys.exit()
+
+# A process's peak includes that of the one it was forked from, and Python's would hide the
+# program's. So a shell starts the program and leaves, and this script adopts it.
+assert ctypes.CDLL(None).prctl(PR_SET_CHILD_SUBREAPER, 1, 0, 0, 0) == 0
+
+
+def peak_kb(clue, dpi, out):
+    """The shell's child waits for its input to close, so that it can't end before the shell."""
+    script = 'exec 3<&0; (read -r _ <&3; exec "$@") &'
+    command = ["sh", "-c", script, "sh", PROGRAM, clue, "--dpi", str(dpi), "-o", out]
+    with open("printed.png", "wb") as printed:
+        shell = subprocess.Popen(command, stdin=subprocess.PIPE, stdout=printed)
+    assert shell.wait() == 0
+    shell.stdin.close()
+
+    _, status, usage = os.wait4(-1, 0)
+    assert status == 0
+    assert os.path.getsize("printed.png" if out == "-" else out) > 18 * dpi * dpi
+    return usage.ru_maxrss
+
+
+# The largest page has 576 times the pixels of the smallest, and its file is 26 MB.
+for out in ["saved.png", "-"]:
+    for clue in ["W", FULL_PAGE]:
+        smallest, largest = peak_kb(clue, 50, out), peak_kb(clue, 1200, out)
+        print(f"-o {out}: {smallest} KB at 50 dpi, and {largest} KB at 1200")
+        assert largest < smallest + 1024 and largest < 4096
