@@ -5,6 +5,8 @@
 // `exact_relief` defines each pixel's relief, but it's slow. So a band is cut into tiles, and most
 // are found to be wholly on a stroke's top or off it. Those on the bevel are estimated in 32-bit
 // floats, and drawn again exactly if any pixel was too close to a step to be sure.
+part proofs/rounding
+
 import masks
 import ./blocks { lanes }
 import ./geometry { Dpi, Relief, letter_relief }
@@ -29,11 +31,29 @@ type Ramp { start: F64, per_column: F64, per_row: F64 }
 
 // Returns its value at sixteen pixels of a row, which start at (x, y) and are `gap` columns apart.
 inline fn Ramp.sample(self, x: F64, y: F64, gap: F64) -> [F32; 16] {
-  first = F32(@start + x * @per_column + y * @per_row)
-  change = F32(gap * @per_column)
+  claim every k in 0..16 { identical(result[k], @estimate(x, y, gap, k)) }
+
   var values = [F32(0); 16]
-  for k in 0..16 { values[k] = first + F32(k) * change }
+  for k in 0..16 { values[k] = @estimate(x, y, gap, k) }
   values
+}
+
+inline fn Ramp.estimate(self, x: F64, y: F64, gap: F64, k: Int) -> F32 {
+  F32(@start + x * @per_column + y * @per_row) + F32(k) * F32(gap * @per_column)
+}
+
+// Its value `k` columns and `row` rows from (x, y), in 64-bit floats.
+spec fn Ramp.value(self, x: F64, y: F64, k: Int, row: Int) -> F64 {
+  @start + x * @per_column + y * @per_row + F64(k) * @per_column + F64(row) * @per_row
+}
+
+// Whether this tolerance covers its estimates' rounding, which grows with its slope.
+fn Ramp.is_within(self, tolerance: u16) -> Bool {
+  9 <= tolerance <= 1000
+    and @start.abs() <= 1e13
+    and @per_column.abs() <= 1e7
+    and @per_row.abs() <= 1e7
+    and 8.1 + 450.0 * rounding * max(@per_column.abs(), @per_row.abs()) <= F64(tolerance)
 }
 
 inline fn Ramp.at_columns(self, x: F64, y: F64) -> [F32; tile_width] { @sample(x, y, 1.0) }
@@ -60,6 +80,20 @@ type Shape {
 }
 
 inline fn Shape.past_end(self) -> Ramp { Ramp { ..@along, start: @along.start - @length } }
+
+fn Shape.is_within(self, tolerance: u16) -> Bool {
+  @across.is_within(tolerance) and @along.is_within(tolerance) and @past_end().is_within(tolerance)
+}
+
+// How far a pixel is from the stroke, in 64-bit floats. Only a curved tile reaches past its ends.
+spec fn Shape.distance(self, kind: Bevel, x: F64, y: F64, k: Int, row: Int) -> F64 {
+  distance_for(
+    kind,
+    @across.value(x, y, k, row),
+    @along.value(x, y, k, row),
+    @past_end().value(x, y, k, row),
+  )
+}
 
 // Where a stroke is in a group of tiles. Each mask has a bit for each tile from `first` on. A tile
 // on the bevel is straight if it's wholly beside the stroke, and curved if it reaches past an end.
@@ -95,6 +129,7 @@ pub type DepthMap {
   slanted: Queue = Queue {},
   curved: Queue = Queue {},
 }
+  claim every shape in @shapes { shape.is_within(@tolerance) }
 
 // Ink beyond `width` is cut off.
 pub fn DepthMap.new(take lettering: Lettering, dpi: Dpi, width: Size) -> DepthMap {
@@ -112,11 +147,14 @@ pub fn DepthMap.new(take lettering: Lettering, dpi: Dpi, width: Size) -> DepthMa
     cells(stroke.from.y, stroke.to.y, radius, F64(band_height) * pixel_length, u16.max_value())
   })
 
-  // In a tile that touches the bevel, no distance that matters is larger than this. Each of two
-  // distances is rounded at most 7 times, by 2^-24 of it, and combining them adds 4 more. That
-  // makes less than 7 * sqrt(2) + 4, or 14 such errors, where the tolerance allows 16.
+  // In a tile that touches the bevel, no distance that matters is larger than this. The tolerance
+  // allows for rounding it 16 times, and src/proofs/rounding.stet shows that that's enough.
   largest = radius_in_units * (1.0 + F64(2 * (tile_width + 2)) * pixel_length / radius)
   tolerance = (largest / F64(1 << 20)).ceil().to_int() else panic("the pen's radius isn't a number")
+  if not shapes.all(shape => shape.is_within(u16(tolerance))) {
+    panic("the tolerance doesn't cover a stroke's rounding")
+  }
+
   DepthMap {
     lettering,
     pixel_length,
@@ -357,25 +395,64 @@ inline fn estimate_tile(
   width: Size,
   edit reliefs: [Relief],
 ) -> u16 {
+  proved require shape.is_within(tolerance)
+  claim if is_tile_for(shape, kind, left, top, width) {
+    every row in 0..band_height {
+      every k in 0..tile_width {
+        at = row * width + left + k
+        distance = shape.distance(kind, F64(left), F64(top), k, row)
+        is_raised((old reliefs)[at], reliefs[at], distance, not has_bit(result, k))
+      }
+    }
+  } by {
+    tile_is_raised(shape, kind, left, top, tolerance, width, old reliefs, reliefs, result)
+  }
+
   (x, y) = (F64(left), F64(top))
   asides = shape.across.at_columns(x, y)
   alongs = shape.along.at_columns(x, y)
   afters = shape.past_end().at_columns(x, y)
   (forward, sideways) = (F32(shape.along.per_row), F32(shape.across.per_row))
 
-  least_radius = F32(radius_in_units - F64(tolerance))
   var heights = [u32(0); tile_width], fractions = [u32(0); tile_width]
   for row in 0..band_height {
+    invariant if left + tile_width <= width {
+      every other in 0..band_height {
+        every k in 0..tile_width {
+          at = other * width + left + k
+          height = estimated_height(shape, kind, x, y, k, row_estimated(kind, other), tolerance)
+          if other < row {
+            at < reliefs.size
+              and reliefs[at] == max(Int((old reliefs)[at]), height / step)
+              and height % step <= fractions[k]
+          } else {
+            at >= reliefs.size or reliefs[at] == (old reliefs)[at]
+          }
+        }
+      }
+    }
+
+    invariant if row > 0 {
+      every k in 0..tile_width {
+        heights[k]
+            == estimated_height(shape, kind, x, y, k, row_estimated(kind, row - 1), tolerance)
+          and heights[k] % step <= fractions[k]
+      }
+    }
+
     // Beside an upright stroke, every row is like the first.
     if row == 0 or kind != :upright {
+      spec earlier = fractions
       for k in 0..tile_width {
-        aside = asides[k] + F32(row) * sideways
-        past =
-          larger(larger(-(alongs[k] + F32(row) * forward), afters[k] + F32(row) * forward), 0.0)
-        distance = if kind == :curved { (past * past + aside * aside).sqrt() } else { aside.abs() }
+        invariant every other in 0..tile_width { fractions[other] >= earlier[other] }
+        invariant every done in 0..k {
+          heights[done] == estimated_height(shape, kind, x, y, done, row, tolerance)
+            and heights[done] % step <= fractions[done]
+        }
 
-        // The wall and the top are flat, so there's no step to be unsure of on either.
-        heights[k] = u32((least_radius - distance).to_int_clamped(0, letter_relief * step))
+        aside = asides[k] + F32(row) * sideways
+        (along, after) = (alongs[k] + F32(row) * forward, afters[k] + F32(row) * forward)
+        heights[k] = height_at(estimate_distance(kind, aside, along, after), tolerance)
         fractions[k] = max(fractions[k], heights[k] % step)
       }
     }
@@ -385,6 +462,34 @@ inline fn estimate_tile(
   }
 
   masks.bitmask_x16(k => fractions[k] >= step - 1 - 2 * u32(tolerance))
+}
+
+// The tile is on a page, and it's only called upright if the stroke is.
+spec fn is_tile_for(shape: Shape, kind: Bevel, left: Int, top: Int, width: Int) -> Bool {
+  (kind != :upright or shape.across.per_row == 0.0)
+    and left + tile_width <= width <= 1 << 20
+    and top <= 1 << 20
+}
+
+// A pixel at this distance from a stroke was raised no higher than the stroke's surface, and if the
+// estimate was sure, to within a step of it. A tenth of a unit is left for `exact_relief`, whose
+// 64-bit floats are rounded in another order.
+spec fn is_raised(before: Int, after: Int, distance: F64, is_sure: Bool) -> Bool {
+  height = radius_in_units - distance
+  0 <= before <= after <= letter_relief
+    and (after == before or F64(after * step) + 0.1 <= height)
+    and (not is_sure or after == letter_relief or height + 0.1 <= F64((after + 1) * step))
+}
+
+inline fn estimate_distance(kind: Bevel, aside: F32, along: F32, after: F32) -> F32 {
+  past = larger(larger(-along, after), 0.0)
+  if kind == :curved { (past * past + aside * aside).sqrt() } else { aside.abs() }
+}
+
+// Returns the least that the height could be. The wall and the top are flat, so there's no step to
+// be unsure of on either.
+inline fn height_at(distance: F32, tolerance: u16) -> u32 {
+  u32((F32(radius_in_units - F64(tolerance)) - distance).to_int_clamped(0, letter_relief * step))
 }
 
 // Draws these columns of a tile for every stroke that reaches it. That includes those that left the

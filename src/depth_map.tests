@@ -117,3 +117,40 @@ test "any letter, at any size and resolution, is exactly the plain version's" (s
   rows = List.filled_by(24, _ => rng.below(side))
   expect_plain_rows(Lettering { pen_radius: unit, strokes }, resolution, side.round_up(lanes), rows)
 }
+
+// `DepthMap.new` would panic if it didn't.
+test "the tolerance covers the rounding at every size of letter and every resolution" {
+  strokes = [
+    stroke(18.0, 19.0, 236.0, 19.0),
+    stroke(236.0, 184.0, 236.0, 19.0),
+    stroke(236.0, 184.0, 18.0, 19.0),
+    stroke(236.0, 184.0, 236.0, 184.0),
+  ]
+
+  for resolution in 50..=1200 {
+    for scale in 16..=70 {
+      depths = DepthMap.new(Lettering { pen_radius: F64(scale) / 10.0, strokes }, resolution, 0)
+      expect depths.tolerance < step / 500
+    }
+  }
+}
+
+// The claim on `estimate_tile` measures by the ramps, and has a tenth of a unit to spare.
+test "a stroke's ramps measure distance to a thousandth of a unit" (seed: u64) {
+  var rng = random.new(seed)
+  resolution = rng.between(50, 1200)
+  (radius, pixel) = (F64(rng.between(16, 70)) / 10.0, 25.4 / F64(resolution))
+  (x0, y0) = (254.0 * rng.float(), 184.0 * rng.float())
+  line =
+    stroke(x0, y0, x0 + F64(rng.between(-9, 9)) * radius, y0 + F64(rng.between(-9, 9)) * radius)
+  shape = shape_of(line, false, radius, pixel, 0)
+  for _ in 0..50 {
+    (x, y) = (F64(rng.below(10 * resolution)), F64(rng.below(8 * resolution)))
+    values = [shape.across, shape.along, shape.past_end()].map(
+      ramp => ramp.start + x * ramp.per_column + y * ramp.per_row
+    )
+    measured = values[0].hypot(max(max(-values[1], values[2]), 0.0))
+    distance = plain_distance(line, (x + 0.5) * pixel, (y + 0.5) * pixel)
+    expect (measured - distance / radius * radius_in_units).abs() < 0.001
+  }
+}
