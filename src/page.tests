@@ -73,6 +73,21 @@ test "so do the rows of the finest pages" {
   expect_rules(each("W", "hippopotamus...."), 7, dpi, ys)
 }
 
+// The claims say nothing about a call that panics, and each resolution has its own separations.
+test "every resolution draws its dots, its letters and its last row" {
+  for dpi in 50..=1200 {
+    var page = Page.new("W", 0, dpi)
+    expect row(edit page, geometry.pixels(guide_height, dpi) / 2).has(black)
+
+    // The middle of the page crosses all four of the letter's strokes, so it isn't bare wall.
+    wall = geometry.separation(0, dpi)
+    for (y, is_bare) in [(geometry.pixels(98, dpi), false), (page.format.height - 1, true)] {
+      colours = row(edit page, y)
+      expect (colours[wall..] == colours[..colours.size - wall]) == is_bare
+    }
+  }
+}
+
 test "the same clue and seed give the same rows, in whatever order they're drawn" {
   first = rows("dig here", 1)
   var page = Page.new("dig here", 1, 50)
