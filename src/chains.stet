@@ -46,9 +46,13 @@ pub type Chains {
   stale: List<u32>,
 }
   claim @has_its_sizes(), @has_its_lifts()
+
+  // No mark or link is left over from an earlier row.
   claim has_marks(@lifts, @marks, @wall, reach_of(@highest), [])
   claim has_links(@marks, @links, @wall, reach_of(@highest), [])
   claim has_short_links(@links, @wall, @highest)
+
+  // Exactly the hidden points are left out, and no link has broken another.
   claim has_every_link(@separations(), @distances())
   claim has_no_other_link(@separations(), @distances())
 
@@ -106,11 +110,6 @@ pub fn Chains.new(width: Size, separation_by_relief: [Separation; letter_relief 
   wall = separation_by_relief[0]
   var lift_by_relief = [u8(0); lanes], highest: Lift = 0
   for relief, separation in separation_by_relief {
-    invariant highest < wall
-    invariant every done in 0..relief {
-      lift_by_relief[done] == wall - separation_by_relief[done] and lift_by_relief[done] <= highest
-    }
-
     lift_by_relief[relief] = u8(wall - separation)
     highest = max(highest, Int(wall - separation))
   }
@@ -149,7 +148,6 @@ pub inline fn Chains.bare_from(self) -> Size {
     @links[link_place(pixel, @wall)] == 0
   } by {
     no_shadow(@lifts, link_place(pixel, @wall), reach_of(@highest))
-    prove last_met(@marks, link_place(pixel, @wall), reach_of(@highest)) == 0
   }
 
   max(Int(@wall), @ink_end + reach_of(@highest) + (Int(@wall) + 1) / 2)
@@ -171,9 +169,6 @@ pub simd fn Chains.relink(edit self, reliefs: [Relief]) {
 
   // A block's links depend on the next block's marks, so all the marks come first.
   stale = @stale[..count]
-  prove @has_its_lifts()
-  prove lists_changes(old @lifts, @lifts, reach, margin + @width, stale)
-  proof other_marks_stay(old @lifts, @lifts, @marks, @wall, reach, stale)
   redo_marks(@lifts, @wall, reach, stale, edit @marks)
   proof other_links_stay(old @lifts, @lifts, old @marks, @marks, @links, @wall, reach, stale)
   redo_links(@marks, @wall, reach, stale, edit @links)
@@ -211,11 +206,6 @@ inline fn redo_links(marks: [u8], wall: Separation, reach: Reach, stale: [u32], 
     first_left_pixel = Int(at) - margin - Int(wall) / 2
     block = look_from_right(marks[at..at + 2 * lanes], u8(wall % 2), reach, first_left_pixel)
     store(edit links, at, block)
-    prove every other in at..at + lanes {
-      links[other] == link_for(marks, other, wall % 2, reach, other - margin - wall / 2)
-    } by {
-      same_mark_seen(marks, other, marks[at..at + 2 * lanes], other - at, reach)
-    }
   }
 }
 
@@ -242,17 +232,17 @@ inline fn replace_lifts(
   // The changes in a block settle whether the one before it is stale.
   var count: Size = 0, changes: u64 = 0, nearby: u64 = 0
   for block in 0..(lifts.size - margin) / lanes {
-    invariant count <= block, count <= stale.size
     invariant every at, lift in lifts {
       is_done = margin <= at < margin + lanes * block
       lift == if is_done { lift_at(reliefs, lift_by_relief, at - margin) } else { (old lifts)[at] }
     }
 
-    invariant are_blocks(stale[..count], lanes + lanes * block)
     invariant every at in lanes..lanes + lanes * block {
       is_same_near(old lifts, lifts, at, reach) or is_listed(stale[..count], at)
     }
 
+    // `changes` has the last block's changes, and `nearby` those that reach it from there or
+    // before.
     invariant every at in lanes + lanes * block..margin + lanes * block {
       if lifts[at] != (old lifts)[at] { has_bit(changes, at - lanes - lanes * block) }
     }

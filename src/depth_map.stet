@@ -445,10 +445,6 @@ inline fn estimate_tile(
       spec earlier = fractions
       for k in 0..tile_width {
         invariant every other in 0..tile_width { fractions[other] >= earlier[other] }
-        invariant every done in 0..k {
-          heights[done] == estimated_height(shape, kind, x, y, done, row, tolerance)
-            and heights[done] % step <= fractions[done]
-        }
 
         aside = asides[k] + F32(row) * sideways
         (along, after) = (alongs[k] + F32(row) * forward, afters[k] + F32(row) * forward)

@@ -88,8 +88,6 @@ pub fn glyph(character: Char) -> Glyph? {
   paths = try outline(plain_form(character))
   var strokes = List<Stroke>(), width: Coordinate = 0
   for path in paths.split(',') {
-    invariant are_within(strokes, width)
-
     points = path.words().map(digits => Point { x: digits[0] - '0', y: digits[1] - '0' })
     for at, point in points {
       invariant are_within(strokes, width), every done in 0..at { points[done].x <= width }
@@ -98,8 +96,6 @@ pub fn glyph(character: Char) -> Glyph? {
     }
 
     for at in 1..points.size {
-      invariant are_within(strokes, width)
-
       strokes.push(Stroke { from: points[at - 1], to: points[at] })
     }
   }

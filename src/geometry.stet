@@ -49,8 +49,6 @@ pub proof fn pair_is_on_the_paper(column: Size, relief: Relief, dpi: Dpi) {
   require is_between_margins(column, dpi)
   claim left_pixel(column, separation(relief, dpi)) >= 0
   claim right_pixel(column, separation(relief, dpi)) < pixels(page_width, dpi)
-
-  letters_are_nearest(relief, dpi)
 }
 
 // Nor does anything else hide the flat top of a letter, whatever the rest of its row has.
@@ -59,8 +57,6 @@ pub proof fn tops_are_visible(scene: [Separation], column: Size, dpi: Dpi) {
   require every other in scene { other >= separation(letter_relief, dpi) }
   require scene[column] == separation(letter_relief, dpi)
   claim is_visible(scene, column)
-
-  pair_is_on_the_paper(column, letter_relief, dpi)
 }
 
 // The letters stand out from the wall at any resolution, and nothing is nearer than their tops.

@@ -76,8 +76,6 @@ pub fn lay_out(clue: Str) -> Lettering fails Refusal {
 
     before = words.size
     for text in line.words() {
-      invariant are_measured(words)
-
       words.push(Word { text, width: measure(text), starts_line: words.size == before })
     }
   }
@@ -123,8 +121,6 @@ fn wrap(words: [Word], scale: Scale) -> List<Line>? {
 
   var lines = List<Line>()
   for at, word in words {
-    invariant is_wrapped(words, lines, scale, at)
-
     if not word.starts_line
         and edit lines.last() is some(line)
         and fits(line.width + word_gap + word.width, scale, box_width) {
@@ -148,7 +144,6 @@ fn place(words: [Word], lines: [Line], scale: Scale) -> Lettering fails Refusal 
 
   unit = F64(scale) / 10.0
   pen_radius = F64(pen_width) / 2.0 * unit
-  prove 1.6 <= pen_radius <= 7.0 by { cases scale }
   var strokes = List<PenStroke>()
   for number, line in lines {
     invariant are_in_view(strokes, pen_radius)

@@ -60,6 +60,8 @@ pub fn Page.new(clue: Str, seed: u64, dpi: Dpi) -> Page fails layout.Refusal {
 pub fn Page.draw_row(edit self, y: Size, edit packed: [u8]) {
   require @format.width <= 4 * packed.size
   claim @format == old @format, @noise.seed == old @noise.seed
+
+  // These are about the bytes that are handed out, across the whole width of the page.
   claim if y >= geometry.pixels(guide_height, @format.dpi) {
     shows_every_pair(scene_of(@depths.row(y), @format), packed)
       and is_otherwise_noise(scene_of(@depths.row(y), @format), @noise.seed, y, packed)
@@ -88,7 +90,6 @@ pub fn Page.draw_row(edit self, y: Size, edit packed: [u8]) {
   @chains.paint(edit colours)
   speckles.pack(colours, edit packed)
   spec distances = @chains.distances()
-  prove follows_links(distances, @noise.seed, y, packed, drawn)
   if drawn < @format.width {
     spec before = packed
     speckles.repeat(drawn / 4, period / 4, edit packed)

@@ -92,9 +92,6 @@ pub proof fn narrower_paper(narrow: [Separation], wide: [Separation], column: Si
   require narrow.is_prefix_of(wide), column < narrow.size
   claim is_visible(narrow, column)
     == (is_visible(wide, column) and right_pixel(column, wide[column]) < narrow.size)
-
-  prove every other in 0..narrow.size { narrow[other] == wide[other] }
-  prove left_eye_sees(narrow, column) == left_eye_sees(wide, column)
 }
 
 proof fn right_line_is_clear_at(separations: [Separation], column: Size, depth: Int) {

@@ -78,7 +78,7 @@ inline fn make_words(seed: u64, band: Size, edit words: [u8]) {
   }
 
   for at in 0..words.size / lanes {
-    invariant has_words(words, seed, band, lanes * at)
+    // Each lane is the generator of one row.
     invariant every k in 0..band_height {
       Generator { a: a[k], b: b[k], c: c[k], d: d[k] }
         == generator(seed, band * band_height + k, at)
@@ -124,13 +124,10 @@ pub simd fn Noise.fill(edit self, y: Size, edit colours: [u8]) {
 
   words = @words[8 * (y % band_height)..]
   for block in 0..colours.size / lanes {
-    invariant has_noise(colours, @seed, y, lanes * block)
-
     two_words = words[2 * lanes * block..2 * lanes * block + lanes + 8]
     var both = [u8(0); packed_lanes], fours = [u32(0); packed_lanes]
     both.store_le64(0, two_words.load_le64(0))
     both.store_le64(8, two_words.load_le64(lanes))
-    prove every k in 0..packed_lanes { both[k] == two_words[k / 8 * lanes + k % 8] }
     prove every k in 0..packed_lanes { both[k] == noise_byte(@seed, y, packed_lanes * block + k) }
     for k in 0..packed_lanes { fours[k] = spread(both[k]) }
 
@@ -157,8 +154,6 @@ pub simd fn pack(colours: [u8], edit packed: [u8]) {
   claim every pixel, colour in colours { colour_at(packed, pixel) == colour }
 
   for block in 0..colours.size / lanes {
-    invariant every at in 0..packed_lanes * block { packed[at] == byte_for(colours, at) }
-
     var fours = [u32(0); packed_lanes]
     for k in 0..packed_lanes { fours[k] = colours.load_le32(lanes * block + 4 * k) }
     for k in 0..packed_lanes {
@@ -196,8 +191,8 @@ pub fn repeat(start: Size, period: Size, edit packed: [u8]) {
   var done = start
   while done < packed.size {
     invariant start <= done <= packed.size
-    invariant every at in 0..start { packed[at] == (old packed)[at] }
-    invariant every at in start..done { packed[at] == packed[at - period] }
+
+    // What has been done is a whole number of periods, so the next copy starts in step.
     invariant done == packed.size
       or every at in from..start { packed[at] == packed[at + done - start] }
 

@@ -64,7 +64,7 @@ proof fn point_is_in_view(
 
   spec unit = F64(scale) / 10.0
   spec corner = corner_of(offset, line_width, number, line_count, unit)
-  claim is_in_view(on_page(point, corner, unit), F64(pen_width) / 2.0 * unit) by { cases scale }
+  claim is_in_view(on_page(point, corner, unit), F64(pen_width) / 2.0 * unit)
 
   prove line_width <= 133, line_count <= 7
 }

@@ -51,12 +51,3 @@ proof fn same_shadow(a: [u8], at: Int, b: [u8], b_at: Int, count: Int) {
 
   if count > 0 { same_shadow(a, at - 1, b, b_at - 1, count - 1) }
 }
-
-proof fn same_mark_seen(a: [u8], at: Int, b: [u8], b_at: Int, count: Int) {
-  require 0 <= count, 0 <= at, at + count < a.size, 0 <= b_at, b_at + count < b.size
-  require every other in at..at + count + 1 { a[other] == b[other - at + b_at] }
-  claim last_met(a, at, count) == last_met(b, b_at, count)
-  claim mark_seen(a, at, count) == mark_seen(b, b_at, count)
-
-  if count > 0 { same_mark_seen(a, at, b, b_at, count - 1) }
-}

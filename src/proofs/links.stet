@@ -41,20 +41,6 @@ proof fn mark_is_left_rule(
   spec level = (lifts[at] + even) / 2 * 2 - even
   sight.left_rule(separations, column)
   shadow_is_highest(lifts, at, reach, level)
-  prove every other in 0..column {
-    (left_pixel(other, separations[other]) < pixel)
-      == (lifts[margin + other] - 2 * (column - other) < level)
-  }
-
-  if shadow(lifts, at, reach) < level {
-    prove every other in 0..column { left_pixel(other, separations[other]) < pixel }
-  } else if sight.left_eye_sees(separations, column) {
-    prove every other in at - reach..at { lifts[other] - 2 * (at - other) < level } by {
-      if other >= margin {
-        prove left_pixel(other - margin, separations[other - margin]) < pixel
-      }
-    }
-  }
 }
 
 // A line of sight from the right eye stops at a point just when no later one reaches its pixel.
@@ -75,25 +61,7 @@ proof fn last_met_is_right_rule(
   claim (pixel < separations.size and last_met(marks, margin + column - step, reach) == step)
     == sight.right_eye_sees(separations, column)
 
-  spec at = margin + column - step
   sight.right_rule(separations, column)
-  prove every other in lanes..marks.size { marks[other] / 2 == lifts[other] + wall % 2 }
-  prove every other in column + 1..separations.size {
-    (right_pixel(other, separations[other]) > pixel)
-      == (marks[margin + other] < 4 * (margin + other - at))
-  }
-
-  spec met = last_met(marks, at, reach)
-  prove met >= step
-  if met == step {
-    prove every other in column + 1..separations.size {
-      right_pixel(other, separations[other]) > pixel
-    }
-  } else {
-    spec other = at + met - margin
-    prove other < separations.size
-    prove right_pixel(other, separations[other]) <= pixel
-  }
 }
 
 // The links are those of the visible pairs, and no others.
@@ -118,7 +86,6 @@ proof fn links_are_the_visible_pairs(
   spec separations = separations_of(lifts, wall)
   spec distances = distances_of(links, wall)
   spec reach = reach_of(highest)
-  prove are_lifts_of(separations, lifts, wall, reach)
   prove every at in lanes..links.size - lanes {
     if links[at] != unlinked {
       links[at] <= highest and is_link_of_a_pair(separations, wall, at, links[at])
@@ -158,7 +125,6 @@ proof fn visible_is_linked(
 
   mark_is_left_rule(separations, lifts, wall, reach, column)
   last_met_is_right_rule(separations, lifts, marks, wall, reach, column)
-  prove mark_seen(marks, at, reach) == 2 * (lifts[margin + column] + wall % 2)
 }
 
 proof fn link_is_visible(
@@ -181,13 +147,9 @@ proof fn link_is_visible(
 
   spec step = last_met(marks, at, reach)
   spec column = at + step - margin
-  if link != unlinked {
-    prove marks[at + step] == 2 * (lifts[at + step] + wall % 2)
-    prove link == lifts[at + step] and (link + wall % 2) / 2 == step
-    if 0 <= column < separations.size {
-      mark_is_left_rule(separations, lifts, wall, reach, column)
-      last_met_is_right_rule(separations, lifts, marks, wall, reach, column)
-    }
+  if link != unlinked and 0 <= column < separations.size {
+    mark_is_left_rule(separations, lifts, wall, reach, column)
+    last_met_is_right_rule(separations, lifts, marks, wall, reach, column)
   }
 }
 

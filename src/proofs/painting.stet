@@ -52,13 +52,9 @@ proof fn block_is_painted(
   require are_links_at(distances, links, wall, highest, left)
   require is_block_copied(before, after, links, wall, left)
   claim is_painted(distances, noise, after, left + wall + lanes)
-
-  prove every pixel in 0..min(left + wall, after.size) { after[pixel] == before[pixel] }
 }
 
 proof fn no_new_colours(distances: [u16], noise: [u8], colours: [u8]) {
   require is_painted(distances, noise, colours, colours.size), speckles.are_colours(noise)
   claim speckles.are_colours(colours)
-
-  prove every pixel in 0..colours.size { colours[pixel] < 4 }
 }

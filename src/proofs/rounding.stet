@@ -105,17 +105,8 @@ proof fn length_grows_slowly(a: F64, b: F64, c: F64, d: F64, error: F64) {
   require a.abs() <= c.abs() + error, b.abs() <= d.abs() + error
   claim length_of(a, b) <= length_of(c, d) + 2.0 * error + 0.01
 
-  spec longer = length_of(a, b)
   spec shorter = length_of(c, d)
   prove c.abs() <= shorter + 1e-6, d.abs() <= shorter + 1e-6
-  prove 0.0 <= longer <= 2e7, 0.0 <= shorter <= 2e7
-  prove a * a <= c * c + 2.0 * c.abs() * error + error * error + 0.2
-  prove b * b <= d * d + 2.0 * d.abs() * error + error * error + 0.2
-  prove c.abs() * error <= shorter * error + 0.01, d.abs() * error <= shorter * error + 0.01
-  prove longer * longer <= a * a + b * b + 0.2
-  prove shorter * shorter >= c * c + d * d - 0.2
-  prove longer * longer <= shorter * shorter + 4.0 * shorter * error + 2.0 * error * error + 1.5
-  prove longer * longer <= (shorter + 2.0 * error) * (shorter + 2.0 * error)
 }
 
 proof fn length_has_bounds(a: F64, b: F64) {
@@ -225,7 +216,6 @@ proof fn distance_is_close(
     F64(tolerance) - 1.4,
   )
 
-  prove 1.0 <= error <= 499.0
   if kind == :curved {
     spec rough_past = larger(larger(-rough_along, rough_after), 0.0)
     spec past = max(max(-along, after), 0.0)
@@ -319,7 +309,6 @@ proof fn upright_rows_are_alike(shape: Shape, x: F64, y: F64, k: Int, row: Int, 
 
   spec ramp = shape.across
   spec first_row = ramp.start + x * ramp.per_column + y * ramp.per_row + F64(k) * ramp.per_column
-  prove first_row.abs() <= 1e15
   adding_zero(first_row, row, ramp.per_row)
   adding_zero(first_row, 0, ramp.per_row)
 }
@@ -327,10 +316,6 @@ proof fn upright_rows_are_alike(shape: Shape, x: F64, y: F64, k: Int, row: Int, 
 proof fn adding_zero(value: F64, count: Int, zero: F64) {
   require value.abs() <= 1e15, 0 <= count < band_height, zero == 0.0
   claim identical((value + F64(count) * zero).abs(), value.abs())
-
-  prove F64(count) * zero == 0.0
-  prove value + F64(count) * zero == value
-  prove (value + F64(count) * zero).abs() == value.abs()
 }
 
 proof fn tile_is_raised(
@@ -366,7 +351,6 @@ proof fn tile_is_raised(
       is_raised(before[at], after[at], shape.distance(kind, x, y, k, row), not has_bit(unsure, k))
     }
   } by {
-    prove 0.0 <= x <= 2e6, 0.0 <= y <= 2e6
     spec used = row_estimated(kind, row)
     estimate_is_just_below(shape, kind, x, y, k, used, tolerance)
     if kind == :upright { upright_rows_are_alike(shape, x, y, k, row, tolerance) }

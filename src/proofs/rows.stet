@@ -40,23 +40,12 @@ proof fn repeating_follows_links(
   claim follows_links(distances, seed, y, packed, end)
   decreases end - drawn
 
-  if end == drawn {
-    prove every pixel in 0..drawn { colour_at(packed, pixel) == colour_at(before, pixel) }
-  } else {
+  if end > drawn {
     spec pixel = end - 1
     repeating_follows_links(distances, seed, y, before, packed, wall, period, bare, drawn, pixel)
-    prove every other in bare..pixel { colour_at(packed, other) == colour_at(packed, other - wall) }
+
+    // The pixel is a copy of this one, and the links in between all have the same colour.
     prove colour_at(packed, pixel) == colour_at(packed, pixel - period)
-    if period >= 2 * wall {
-      prove colour_at(packed, pixel - wall) == colour_at(packed, pixel - 2 * wall)
-    }
-
-    if period == 4 * wall {
-      prove colour_at(packed, pixel - 2 * wall) == colour_at(packed, pixel - 3 * wall)
-      prove colour_at(packed, pixel - 3 * wall) == colour_at(packed, pixel - 4 * wall)
-    }
-
-    prove colour_at(packed, pixel) == colour_at(packed, pixel - wall)
   }
 }
 
@@ -74,19 +63,12 @@ proof fn links_give_the_rules(
   require follows_links(distances, seed, y, packed, scene.size)
   claim shows_every_pair(scene, packed), is_otherwise_noise(scene, seed, y, packed)
 
+  // The padding only adds pairs whose right pixels are off the page.
   prove every column in 0..scene.size {
     is_visible(scene, column)
       == (is_visible(padded, column) and right_pixel(column, scene[column]) < scene.size)
   } by {
     sight.narrower_paper(scene, padded, column)
-  }
-
-  prove every pixel in 0..scene.size {
-    if distances[pixel] != 0 { is_right_pixel(scene, pixel) }
-  } by {
-    spec column = pixel - (distances[pixel] + 1) / 2
-    prove is_visible(padded, column) and padded[column] == distances[pixel]
-    prove is_visible(scene, column) and right_pixel(column, scene[column]) == pixel
   }
 }
 
@@ -96,6 +78,4 @@ pub proof fn rules_settle_the_row(scene: [Separation], seed: u64, y: Int, a: [u8
   require shows_every_pair(scene, a), is_otherwise_noise(scene, seed, y, a)
   require shows_every_pair(scene, b), is_otherwise_noise(scene, seed, y, b)
   claim every pixel in 0..scene.size { colour_at(a, pixel) == colour_at(b, pixel) }
-
-  prove every pixel in 0..scene.size { colour_at(a, pixel) == colour_at(b, pixel) }
 }

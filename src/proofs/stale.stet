@@ -52,26 +52,6 @@ spec fn lists_changes(before: [u8], after: [u8], reach: Int, end: Int, stale: [u
   }
 }
 
-proof fn other_marks_stay(
-  before: [u8],
-  after: [u8],
-  marks: [u8],
-  wall: Int,
-  reach: Int,
-  stale: [u32],
-) {
-  require before.size == after.size == marks.size, 0 <= reach <= lanes
-  require has_marks(before, marks, wall, reach, [])
-  require lists_changes(before, after, reach, after.size - lanes, stale)
-  claim has_marks(after, marks, wall, reach, stale)
-
-  prove every at in lanes..marks.size - lanes {
-    if not is_listed(stale, at) { shadow(before, at, reach) == shadow(after, at, reach) }
-  } by {
-    same_shadow(before, at, after, at, reach)
-  }
-}
-
 proof fn other_links_stay(
   before: [u8],
   after: [u8],
@@ -94,12 +74,7 @@ proof fn other_links_stay(
       mark_seen(old_marks, at, reach) == mark_seen(marks, at, reach)
     }
   } by {
-    prove is_same_near(before, after, at, reach)
-    prove every other in at..at + reach + 1 { old_marks[other] == marks[other] } by {
-      same_shadow(before, other, after, other, reach)
-    }
-
-    same_mark_seen(old_marks, at, marks, at, reach)
+    prove every other in at..at + reach + 1 { old_marks[other] == marks[other] }
   }
 }
 
@@ -117,8 +92,6 @@ proof fn bare_wall_is_linked(lifts: [u8], marks: [u8], links: [u8], wall: Int, r
   prove every at in lanes..lifts.size { shadow(lifts, at, reach) == -2 } by {
     no_shadow(lifts, at, reach)
   }
-
-  prove every at in lanes..lifts.size - lanes { last_met(marks, at, reach) == 0 }
 }
 
 proof fn no_shadow(lifts: [u8], at: Int, count: Int) {
