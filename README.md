@@ -44,28 +44,53 @@ through these, in order:
 
 Most of them work on 64 pixels at once (src/blocks.stet). src/sight.stet defines what's visible. The
 plain versions that the fast code is compared with are in src/plain.tests and src/layout.tests.
+The claims stand beside the code, and most of their lemmas are in src/proofs/.
 
 ## What's proved
-These are about the geometry, for any row of separations, and not about the code that uses it:
-- Following an eye's line of sight, pixel by pixel, finds a point to be hidden just when its pixel is
-  off the paper, or a point on that side of it reaches as far as that pixel.
-- No two visible pairs share a right pixel, so one link for each pixel is enough.
+The proofs are of the code that main calls, for every input, but only for calls that don't panic.
+
+**Each row of speckles,** as `Page.draw_row` hands it out, packed and across the whole page. These
+start from the row that the depth map drew and from `geometry.separation`, and stop before the row
+is put in the PNG.
+- Both pixels of every visible pair are the same colour. A pair is visible if a slow line-of-sight
+  check finds that both eyes see its point through the paper.
+- Exactly the hidden points are left out. Every visible pair is linked once the row is done, so no
+  link has broken another, and nothing else is linked.
+- Every pixel that isn't the right-hand one of a visible pair has its own noise. That's a fixed
+  function of the seed, the clue and the pixel's place.
+- So a row's depths and its noise settle every pixel, whichever rows were drawn before it.
+- Every colour is one of the four, so packing one never spoils its neighbours.
+
+**The layout** of any clue that's accepted:
+- All of its strokes' ink is on the paper, below the guide dots and at least 18 mm from each side.
+  The pen is the size for letters that are from 16 to 70 mm tall.
+- Wrapping puts each word on exactly one line, in order.
+- Between those margins, at any dpi, both pixels of a point are on the paper, and nothing can hide
+  the flat top of a letter. Its separation is at least 3 pixels less than the wall's.
+
+**The depth map's estimates.** The 32-bit estimate of a stroke's bevel in a tile never raises a pixel
+above what the same formula gives in 64-bit floats, and gives that very relief unless it marks the
+column as unsure. That's for a tile on the page, which is only treated as upright if its stroke is.
+
+## What's checked at run time
+`DepthMap.new` checks that its tolerance suits each stroke, which the last proof relies on. A test
+tries that at every size of letter and every dpi. Indexes and sums that aren't proved safe are
+checked too, apart from the sums in vector lanes that are written with wrapping operators.
 
 ## What's only tested
-These are `tested claim`s in src/chains.stet, and are also compared with a slow line-of-sight check
-that merges chains a pair at a time. They were proved of the code before it was tuned, and aren't yet
-of this code.
-- The points left out are exactly those that are hidden or off the paper. Every other pair is linked,
-  so no link breaks another, and nothing else is.
-- Both pixels of every visible pair end up the same colour.
-- A pixel keeps its own noise unless it's the right-hand one of a visible pair.
+- The font's shapes, that every character of a clue is drawn, and that a clue is only refused if it
+  can't be drawn.
+- The rest of the depth map, which is compared with a plain version: sorting the tiles, redrawing
+  those that were unsure, keeping a band between rows, and that the formula measures the distance to
+  a stroke. So it's only tested that the raised pixels are where the layout put the ink, and that a
+  whole picture comes out the same from the same clue and seed.
+- That the separations are those of the viewing geometry, that the noise looks random, and the guide
+  dots.
+- Passing the rows to the PNG, and its bytes. test/pages.py reads a clue back from the finished file
+  by matching its speckles, as eyes would.
+- That a failed save leaves the old file whole, even after part of the page has been written.
+- That drawing doesn't panic, which is tried at every dpi.
+- The speed, and the memory. On Linux, test/memory.py checks that the largest page's peak is under
+  4 MB, and less than 1 MB above the smallest's.
 
-Everything before and after that is only tested too: the font, the layout, the depth map and the
-bound on its estimates' rounding, the separations, the randomness of the noise, passing each row from
-step to step, repeating the bytes after a row's last letter, and the PNG's bytes. So are getting the
-same picture from the same seed, the speed, and that a failed save leaves the old file whole.
-test/pages.py reads a clue back from the finished PNG by matching its speckles, as eyes would.
-
-Indexes and sums that aren't proved safe are checked at run time, apart from the sums in vector lanes
-that are written with wrapping operators. Memory was measured by hand. Nobody
-has yet tried a printed page with real eyes.
+Nobody has yet tried a printed page with real eyes.
