@@ -75,6 +75,8 @@ proof fn links_give_the_rules(
 // The two rules leave no choice. So a row's depths and the seed settle every one of its pixels,
 // whatever was drawn before it.
 pub proof fn rules_settle_the_row(scene: [Separation], seed: u64, y: Int, a: [u8], b: [u8]) {
+  // A PNG's `Side` is no wider, and without a limit the proof takes half a minute.
+  require scene.size <= 65535
   require shows_every_pair(scene, a), is_otherwise_noise(scene, seed, y, a)
   require shows_every_pair(scene, b), is_otherwise_noise(scene, seed, y, b)
   claim every pixel in 0..scene.size { colour_at(a, pixel) == colour_at(b, pixel) }
