@@ -44,6 +44,16 @@ test "a refused clue says why, and leaves the old file alone" with scenarios {
   })
 }
 
+test "a clue in another encoding is refused for that" with scenarios {
+  with_tool(() => {
+    // This is it’s, as Windows-1252 has it. The font can draw that apostrophe.
+    clue = system.decode_file_name(['i', 't', 0x92, 's'])
+    expect run_command("'{clue}' -o old.png")
+      == CommandResult { exit_code: 1, stderr: "stereogram: the clue isn't UTF-8 text\n" }
+    expect read_file("old.png") == "an earlier page"
+  })
+}
+
 test "a wrong command line exits with 2" with scenarios {
   with_tool(() => {
     for arguments in [
