@@ -2,6 +2,7 @@
 import server/scenarios {
   CommandResult, check_all_or_nothing, main_host, read_file, read_file_bytes, run_command,
 }
+import shlex
 
 fn with_tool(scene: fn()) {
   scenarios.run(main, autostart: false, files: [("old.png", "an earlier page")], scene)
@@ -51,6 +52,32 @@ test "a clue in another encoding is refused for that" with scenarios {
     expect run_command("'{clue}' -o old.png")
       == CommandResult { exit_code: 1, stderr: "stereogram: the clue isn't UTF-8 text\n" }
     expect read_file("old.png") == "an earlier page"
+  })
+}
+
+// Each is part of a command line's bytes. `escape` is one of the private characters that stand in
+// for stray bytes in an argument, but typed as itself.
+type Typed = letter | byte(u8) | character(Char) | escape(u8)
+
+fn Typed.bytes(self) -> List<u8> {
+  match self {
+    :letter => concat(["a"])
+    :byte(byte) => [byte]
+    :character(character) => concat(["{character}"])
+    :escape(byte) => [0xf4, 0x8f, 0xba + byte / 64 % 2, 0x80 + byte % 64]
+  }
+}
+
+test "whatever bytes a clue has, a refusal is true of them" (typed: List<Typed>) with scenarios {
+  bytes = typed.flat_map(part => part.bytes())
+  with_tool(() => {
+    clue = system.decode_file_name(bytes)
+    stderr = run_command(shlex.join(["--dpi", "50", "-o", "clue.png", "--", clue])).stderr
+    expect stderr.contains("isn't UTF-8") == (bytes.utf8() is none)
+    if stderr.cut_text(" (U+").1 is some(rest) {
+      blamed = rest.trim_suffix(")\n").parse_digits(16)
+      expect bytes.utf8_lossy().char_list().any(character => Int(character) == blamed)
+    }
   })
 }
 
