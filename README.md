@@ -21,8 +21,8 @@ A clue can have the letters A to Z in either case, digits and `.,:;!?'"-+=/()<>`
 capitals, as large as will fit, and a line break in it starts a new line. A page holds about seven
 lines of thirteen letters, but three or four words are much easier to read.
 
-The exit code is 1 if the clue is blank, too long or has a character that the font lacks, 2 for a
-wrong command line, and 3 if the picture couldn't be written.
+The exit code is 1 if the clue is blank, is too long, isn't UTF-8 or has a character that the font
+lacks, 2 for a wrong command line, and 3 if the picture couldn't be written.
 
 A page of 4 million pixels takes about 5 ms, over half of which is starting the program and saving
 the file. The largest, with 100 million, takes under 0.1 s and about 1.2 MB of memory. Those times

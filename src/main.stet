@@ -22,7 +22,12 @@ const exit_not_written = 3
 
 fn main() -> u8 {
   options = cli.read<Options>("stereogram") catch e { return cli.report(e) }
-  var sheet = Page.new(options.clue, options.seed, options.dpi) catch refusal {
+
+  // An argument has a private character in place of each byte that isn't UTF-8.
+  clue = system.raw_name_bytes(options.clue).into_text()
+    else return io.report(exit_clue_refused, "stereogram: the clue isn't UTF-8 text")
+
+  var sheet = Page.new(clue, options.seed, options.dpi) catch refusal {
     return io.report(exit_clue_refused, "stereogram: {system.unquoted_line(refusal.text())}")
   }
 
