@@ -15,14 +15,15 @@ the two dots at the top become three. Then lower your gaze without refocusing.
 |-|-|
 | `-o FILE` | Where to save the picture, or `-` for standard output. An existing file is replaced. |
 | `--seed N` | Chooses the speckles. It's 0 by default. The same clue, seed and dpi give the same file. |
-| `--dpi N` | Speckles to the inch, from 50 to 1200. It's 100 by default. Coarser ones are easier to see. |
+| `--dpi N` | Speckles to the inch, from 50 to 1200. It's 100 by default. Coarser ones are easier to see, and much above 200 the page may look plain grey. |
 
 A clue can have the letters A to Z in either case, digits and `.,:;!?'"-+=/()<>`. It's drawn in
 capitals, as large as will fit, and a line break in it starts a new line. A page holds about seven
 lines of thirteen letters, but three or four words are much easier to read.
 
 The exit code is 1 if the clue is blank, is too long, isn't UTF-8 or has a character that the font
-lacks, 2 for a wrong command line, and 3 if the picture couldn't be written.
+lacks, 2 for a wrong command line, and 3 if the picture couldn't be written. If standard output is a
+pipe that closes early, it's 141.
 
 A page of 4 million pixels takes about 5 ms, over half of which is starting the program and saving
 the file. The largest, with 100 million, takes under 0.1 s and about 1.2 MB of memory. Those times
@@ -78,14 +79,14 @@ tries that at every size of letter and every dpi. Indexes and sums that aren't p
 checked too, apart from the sums in vector lanes that are written with wrapping operators.
 
 ## What's only tested
-- The font's shapes, that every character of a clue is drawn, and that a clue is only refused if it
-  can't be drawn.
+- The font's shapes, that every character of a clue is drawn, that a clue is only refused if it
+  can't be drawn, and that the reason given is true.
 - The rest of the depth map, which is compared with a plain version: sorting the tiles, redrawing
   those that were unsure, keeping a band between rows, and that the formula measures the distance to
   a stroke. So it's only tested that the raised pixels are where the layout put the ink, and that a
   whole picture comes out the same from the same clue and seed.
-- That the separations are those of the viewing geometry, that the noise looks random, and the guide
-  dots.
+- That the separations are those of the viewing geometry, that the noise looks random, the page's
+  size and palette, and the guide dots.
 - Passing the rows to the PNG, and its bytes. test/pages.py reads a clue back from the finished file
   by matching its speckles, as eyes would.
 - That a failed save leaves the old file whole, even after part of the page has been written.
