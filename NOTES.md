@@ -1,16 +1,9 @@
 # Notes
 
 ## Open questions
-- A point near the left or right edge may have one of its two pixels off the paper. The spec doesn't
-  say whether that's "hidden". Here it is: the page is a window, and its frame is in the way.
-- Should two clues never share their speckles? With one seed, about one pair in four billion does,
-  such as "plumless" and "buckeroo", and laying one page on the other shows where they differ. A
-  longer hash than CRC-32 would make that far rarer, but would change every page, against rule 5.
-- Should `--dpi` stop well short of 1200? From 40 cm, an eye can't separate speckles much finer than
-  200 to the inch. Averaged to that, a page keeps half of its contrast at 400 dpi and a sixth at
-  1200, so it may look plain grey. Such pages are made without a warning.
-- Should `…`, `„` and a no-break space be drawn as plain ones? Keyboards put them in unasked, as they
-  do curly quotes. They're refused, with a message that names the character.
+- What if a hunt's key can't be printed, as on a full disk? A failure should leave the old PDF, but
+  the key only goes out once the new one is saved. Here the new PDF stays, the message says so, and
+  the exit code is 3. Running it again gives the same PDF and the key.
 
 ## Rules that must always hold
 1. Both pixels of every visible pair are the same colour.
@@ -21,15 +14,27 @@
 5. The same clue and seed always give the same picture.
 6. My whole clue is on the page, large enough to read, or I'm told why it can't be.
 7. A bigger page doesn't fill my memory, and a dozen pages take seconds.
+8. Apart from its number, page N's picture in a hunt is dot for dot the one that clue N gives alone,
+   with that seed and dpi, and the key's entry N says what it shows.
+9. I get the whole hunt or nothing, the same bytes each time, and 99 pages don't fill my memory.
+10. The PDF never gives the game away: it holds no clue, place or comment as text.
 
 ## Other rules
 - A line of sight that grazes a nearer point, so that both would share a pixel, is blocked.
+- A point with one of its two pixels off the paper is hidden.
 - The white strip with the guide dots isn't part of the scene, and has no pairs.
 - Letters are from 16 to 70 mm tall. A word is never split, so one that can't fit a line is refused.
 - Blank lines and extra spaces in a clue take no room.
-- Curly quotes and long dashes are drawn as plain ones.
+- Curly quotes and long dashes are drawn as plain ones. `…`, `„` and no-break spaces are refused.
 - The speckles depend on the clue exactly as it was typed, as well as on the seed, so two clues almost
-  never share a pattern.
+  never share a pattern. About one pair in four billion does, which is accepted so that old pages can
+  be reprinted. In a hunt, "as it was typed" is the clue's trimmed lines, joined by line feeds.
+- Any dpi up to 1200 is drawn without a warning.
 - A run that's interrupted or killed while saving leaves the old file whole, but may leave a hidden
   `.NAME.….saving~` file beside it. The next save to that name removes it.
 - The file doesn't hold the clue as text.
+- In a hunt file, only a line feed ends a line. A place is trimmed as a line is, and the key prints it
+  unchanged.
+- A clue with several faults is reported once. A hunt of over 99 clues has its faulty ones reported
+  too.
+- OUT is the hunt file if it's that file by any name or link, or if standard input comes from it.
