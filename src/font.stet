@@ -72,7 +72,7 @@ table outline(character: Char) -> Str? {
 }
 
 // Keyboards and editors put in curly quotes and long dashes without being asked.
-fn plain_form(character: Char) -> Char {
+pub fn plain_form(character: Char) -> Char {
   match character {
     '‘' | '’' => '\''
     '“' | '”' => '"'

@@ -28,6 +28,9 @@ pub data Spot { x: F64, y: F64 }
 pub data PenStroke { from: Spot, to: Spot }
 pub data Lettering { pen_radius: F64, strokes: List<PenStroke> }
 
+// What a page shows: its lines as they're drawn, and their capitals' height in millimetres.
+pub data Caption { lines: List<Text>, letter_height: Int }
+
 pub type Refusal = blank | no_glyph(Char) | long_word(Text) | long_clue
 
 Refusal is Shown {
@@ -47,6 +50,8 @@ type Word { text: Str, width: Int, starts_line: Bool }
 
 // A line has the words from `first` up to `end`.
 type Line { first: Size, end: Size, width: Int }
+
+type Arrangement { words: List<Word>, lines: List<Line>, scale: Scale }
 
 // The pen's ink at this spot is on the paper, well below the guide dots, and far enough from the
 // sides for both eyes to see it.
@@ -70,6 +75,35 @@ pub fn lay_out(clue: Str) -> Lettering fails Refusal {
   // A capital's ink is ten of these tall.
   claim if succeeds { 1.6 <= result.pen_radius <= 7.0 }
 
+  arranged = arrange(clue)
+  place(arranged.words, arranged.lines, arranged.scale)
+}
+
+// Says what `lay_out` draws for this clue.
+pub fn caption(clue: Str) -> Caption fails Refusal {
+  arranged = arrange(clue)
+  lines = arranged.lines.map(line => as_drawn(arranged.words[line.first..line.end]))
+
+  // A capital's ink is ten units tall, and the scale is in tenths.
+  Caption { lines, letter_height: arranged.scale }
+}
+
+fn as_drawn(words: [Word]) -> Text {
+  var text = ""
+  for at, word in words {
+    if at > 0 { text.push(' ') }
+    for character in word.text.chars { text.push_char(font.plain_form(character)) }
+  }
+
+  text
+}
+
+fn arrange(clue: Str) -> Arrangement fails Refusal {
+  claim if succeeds {
+    are_measured(result.words)
+      and is_wrapped(result.words, result.lines, result.scale, result.words.size)
+  }
+
   var words = List<Word>()
   for line in clue.lines() {
     invariant are_measured(words)
@@ -84,7 +118,7 @@ pub fn lay_out(clue: Str) -> Lettering fails Refusal {
 
   for scale in reverse smallest_scale..=largest_scale {
     lines = wrap(words, scale) else continue
-    return place(words, lines, scale)
+    return Arrangement { words, lines, scale }
   }
 
   fail :long_clue

@@ -171,3 +171,41 @@ test "a clue is laid out or refused as the plain version does it" (pieces: List<
 
   expect lay_out(clue) == expected
 }
+
+test "a caption has the lines as they're drawn, and their height" {
+  expect caption("Under the old oak")
+    == Caption { lines: ["UNDER", "THE OLD", "OAK"], letter_height: 35 }
+  expect caption("It’s   cold\n\n\tin here")
+    == Caption { lines: ["IT'S", "COLD", "IN HERE"], letter_height: 36 }
+  expect caption("“4–7—1‘”").lines == ["\"4-7-1'\""]
+}
+
+test "drawing a caption's lines at its height gives the clue's strokes" (pieces: List<Piece>) {
+  clue = pieces.map(piece => piece.text).join("")
+  lettering = lay_out(clue) catch refusal {
+    _ = caption(clue) catch other {
+      expect other == refusal
+      return
+    }
+
+    panic("a refused clue has a caption")
+  }
+
+  shown = caption(clue)
+  var lines = List<Run>()
+  for line in shown.lines {
+    var run = Run {}
+    for word in line.split(' ') { run.add(plain_spell(word), word_gap) }
+    lines.push(run)
+  }
+
+  expect plain_place(lines, shown.letter_height) == lettering
+}
+
+test "a caption's height is that of a capital's ink" {
+  clue = "T\n".repeat(each(1..8))
+  lettering = lay_out(clue)
+  stem = lettering.strokes[1]
+  ink = stem.to.y - stem.from.y + 2.0 * lettering.pen_radius
+  expect (ink - F64(caption(clue).letter_height)).abs() < 0.001
+}
