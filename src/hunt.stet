@@ -1,0 +1,95 @@
+// Reads a hunt file into its clues.
+import ./layout { Caption }
+
+const max_clues = 99
+
+// `text` is what would be typed to make the same page alone, and `place` is where it leads.
+pub data Clue { text: Text, caption: Caption, place: Text? }
+pub type Hunt = List<Clue> where 1 <= it.size <= max_clues
+
+// All that's wrong with a file. Its faulty clues come first, in order.
+pub data Refusal { problems: List<Problem> }
+pub type Problem = not_utf8 | no_clues | too_many(count: Size) | faulty(first_line: Int, Fault)
+pub type Fault = only_place | empty_place | two_places | not_drawn(layout.Refusal)
+
+Problem is Shown {
+  fn text(self) -> Text {
+    match self {
+      :not_utf8 => "the hunt isn't UTF-8 text"
+      :no_clues => "the hunt has no clues"
+      :too_many(count) => "the hunt has {count} clues, and can't have over {max_clues}"
+      :faulty(first_line, fault) => "line {first_line}: {fault.text()}"
+    }
+  }
+}
+
+Fault is Shown {
+  fn text(self) -> Text {
+    match self {
+      :only_place => "there's a place but no clue"
+      :empty_place => "the place after @ is empty"
+      :two_places => "the clue has more than one place"
+      :not_drawn(refusal) => refusal.text()
+    }
+  }
+}
+
+// A clue as the file has it, before it's checked.
+type Paragraph { first_line: Int, lines: List<Str> = [], places: List<Str> = [] }
+
+// `trim` would take form feeds too.
+const padding = ascii_set(" \t\r")
+
+pub fn parse(file: [u8]) -> Hunt fails Refusal {
+  text = file.utf8() else fail Refusal { problems: [:not_utf8] }
+  found = paragraphs(text.trim_prefix("\u{feff}"))
+
+  var clues = List<Clue>(), problems = List<Problem>()
+  for paragraph in found {
+    clue = paragraph.clue() catch fault {
+      problems.push(:faulty(paragraph.first_line, fault))
+      continue
+    }
+
+    clues.push(clue)
+  }
+
+  if found.is_empty() { problems.push(:no_clues) }
+  if found.size > max_clues { problems.push(:too_many(found.size)) }
+  if not problems.is_empty() { fail Refusal { problems } }
+  clues
+}
+
+fn paragraphs(text: Str) -> List<Paragraph> {
+  var found = List<Paragraph>(), open: Paragraph? = none, number = 0
+  for padded in text.split('\n') {
+    number += 1
+    line = padded.trim_chars(padding)
+    if line.starts_with("#") { continue }
+    if line.is_empty() {
+      if open.take() is some(paragraph) { found.push(paragraph) }
+      continue
+    }
+
+    var paragraph = open.take() else Paragraph { first_line: number }
+    match line.strip_prefix("@") {
+      some(place) => paragraph.places.push(place.trim_chars(padding))
+      none => paragraph.lines.push(line)
+    }
+
+    open = paragraph
+  }
+
+  if open is some(paragraph) { found.push(paragraph) }
+  found
+}
+
+fn Paragraph.clue(self) -> Clue fails Fault {
+  if @lines.is_empty() { fail :only_place }
+  if @places.size > 1 { fail :two_places }
+  if @places.has("") { fail :empty_place }
+
+  text = @lines.join("\n")
+  caption = layout.caption(text) catch refusal { fail :not_drawn(refusal) }
+  Clue { text, caption, place: @places.first() }
+}

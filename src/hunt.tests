@@ -1,0 +1,101 @@
+fn read(file: Str) -> List<(Text, Text?)> { parse(file).map(clue => (clue.text, clue.place)) }
+
+fn problems(file: [u8]) -> List<Problem> {
+  _ = parse(file) catch refusal { return refusal.problems }
+  []
+}
+
+test "blank lines separate clues, and a place can be anywhere in one" {
+  expect read("a\n@ x\n\n\n@y\nb\n\nc\n@\tz z\nd\n\ne")
+    == [("a", "x"), ("b", "y"), ("c\nd", "z z"), ("e", none)]
+}
+
+test "a comment neither starts a clue nor ends one" {
+  expect read("# é\n\na\n  # @ x\nb\n#\n\n# the end") == [("a\nb", none)]
+}
+
+// The speckles depend on every byte of a clue's text.
+test "only a leading mark and the padding at the ends of lines are dropped" {
+  expect read("\u{feff} It’s \t cold\r\n\r\tin here \r\n \t\r\n\u{c}b\rc")
+    == [("It’s \t cold\nin here", none), ("\u{c}b\rc", none)]
+  expect problems("a\n\nb\n\u{feff}c") == [:faulty(3, :not_drawn(:no_glyph('\u{feff}')))]
+}
+
+test "a place may have any characters" {
+  place = each("Zoë's shed & porch #2", "# 3", "@home", "a\t \rb", "\u{a0}", "\u{1b}…\u{c}")
+  expect read("a\n @ {place} \r\n") == [("a", place)]
+}
+
+test "every faulty clue is reported once, at its first line" {
+  file = "ok\n\n# no\n@ x\n\na\n@ \t\n\n@ x\n# no\nb\n@ x\n\n@ x\n&\n\né\n@\n@\n\n\u{c}\n\nok"
+  expect problems(file) == [
+    :faulty(4, :only_place),
+    :faulty(6, :empty_place),
+    :faulty(9, :two_places),
+    :faulty(14, :not_drawn(:no_glyph('&'))),
+    :faulty(17, :two_places),
+    :faulty(21, :not_drawn(:blank)),
+  ]
+}
+
+test "a hunt has from 1 to 99 clues" {
+  expect problems(each("", "\u{feff}", "\n \r\n", "# only this")) == [:no_clues]
+  expect parse("Go\n\n".repeat(99)).size == 99
+  expect problems("Go\n\n".repeat(100)) == [:too_many(100)]
+  expect problems("Go\n\n".repeat(99) + "@ x") == [:faulty(199, :only_place), :too_many(100)]
+}
+
+test "a file that isn't UTF-8 is refused for that, even in a comment" {
+  expect problems(concat(["a\n", each("", "# ", "@ "), [0x92]])) == [:not_utf8]
+}
+
+test "any bytes are a hunt, or are refused with a reason" (file: List<u8>) {
+  _ = parse(file) catch refusal {
+    expect not refusal.problems.is_empty()
+    expect refusal.problems.has(:not_utf8) == (file.utf8() is none)
+    return
+  }
+}
+
+table Row  | text: Str {
+  blank    | ""
+  padding  | " \t\r"
+  comment  | " # @ é\r"
+  word     | "oak"
+  words    | "\tdig  here \r"
+  unknown  | "salt & pepper"
+  place    | " @ the #1 shed "
+  no_place | "@ "
+}
+
+// The plain version knows what each row is, and looks down from each one that starts a clue.
+test "any rows are read as the plain version reads them" (rows: List<Row>) {
+  var clues = List<(Text, Text?)>(), faulty = List<Int>()
+  for at, row in rows {
+    above = rows[..at].last_where(other => other != :comment) else :blank
+    if row is :blank | :padding | :comment or above is not :blank | :padding { continue }
+
+    own = rows[
+      at..at + (rows[at..].find_where(other => other is :blank | :padding) else rows.size - at)
+    ]
+    lines = own.filter(other => other is :word | :words | :unknown).map(other => other.text.trim())
+    text = lines.join("\n")
+    is_drawn = {
+      _ = layout.lay_out(text)
+      true
+    } catch _ {
+      false
+    }
+
+    if not is_drawn or own.has(:no_place) or own.count(other => other == :place) > 1 {
+      faulty.push(at + 1)
+    }
+
+    clues.push((text, if own.has(:place) { "the #1 shed" } else { none }))
+  }
+
+  file = rows.map(row => row.text).join("\n")
+  expect problems(file).filter_map(problem => if problem is :faulty(line, _) { line } else { none })
+    == faulty
+  if faulty.is_empty() and 1 <= clues.size <= 99 { expect read(file) == clues }
+}
