@@ -1,4 +1,4 @@
-// Reads a hunt file into its clues.
+// Reads a hunt file into its clues, and makes the planner's key to them.
 import ./layout { Caption }
 
 const max_clues = 99
@@ -92,4 +92,19 @@ fn Paragraph.clue(self) -> Clue fails Fault {
   text = @lines.join("\n")
   caption = layout.caption(text) catch refusal { fail :not_drawn(refusal) }
   Clue { text, caption, place: @places.first() }
+}
+
+// Says what each page shows, and where to hide it and the treasure.
+pub fn key(clues: Hunt) -> Text {
+  var text = "", whereabouts = "Hand out at the start"
+  for at, clue in clues {
+    number = at + 1
+    text.add("{number}. {clue.caption.lines.join(" | ")} ({clue.caption.letter_height} mm)\n")
+    text.add("   {whereabouts}\n")
+
+    // Whatever comes next is hidden where this clue leads.
+    whereabouts = "Hide at: {clue.place else "the answer to {number}"}"
+  }
+
+  text + "Treasure\n   {whereabouts}\n"
 }

@@ -99,3 +99,36 @@ test "any rows are read as the plain version reads them" (rows: List<Row>) {
     == faulty
   if faulty.is_empty() and 1 <= clues.size <= 99 { expect read(file) == clues }
 }
+
+test "the key hides each page where the clue before it leads" {
+  expect key(parse("Under the old oak\n@ the oak by the pond\n\nDig by the gate!\n")).lines() == [
+    "1. UNDER | THE OLD | OAK (35 mm)",
+    "   Hand out at the start",
+    "2. DIG BY | THE | GATE! (42 mm)",
+    "   Hide at: the oak by the pond",
+    "Treasure",
+    "   Hide at: the answer to 2",
+  ]
+}
+
+test "whoever follows the clues finds each page in turn, then the treasure" (is_named: List<Bool>) {
+  count = min(is_named.size + 1, 99)
+  var file = "", answers = List<Text>()
+  for number in 1..=count {
+    has_place = is_named.get(number - 1) == true
+    file.add(if has_place { "{number}\n@ spot {number}\n\n" } else { "{number}\n\n" })
+    answers.push(if has_place { "spot {number}" } else { "the answer to {number}" })
+  }
+
+  printed = key(parse(file))
+  lines = printed.lines()
+  expect lines.size == 2 * count + 2 and lines[1] == "   Hand out at the start"
+  var held = lines[0]
+  for at, answer in answers {
+    expect held == "{at + 1}. {at + 1} (70 mm)"
+    hidden_at = lines.find("   Hide at: {answer}") else panic("nothing is hidden there")
+    held = lines[hidden_at - 1]
+  }
+
+  expect held == "Treasure"
+}
