@@ -1,4 +1,5 @@
-// Wraps a clue into centred lines, in the largest letters that fit the page.
+// Wraps a clue into centred lines, in the largest letters that fit the page, and places a page's
+// number.
 part proofs/fitting
 
 import ./font { Glyph }
@@ -226,4 +227,29 @@ fn corner_of(offset: Int, line_width: Int, number: Size, line_count: Size, unit:
 
 fn on_page(point: font.Point, corner: Spot, unit: F64) -> Spot {
   Spot { x: corner.x + F64(point.x) * unit, y: corner.y + F64(point.y) * unit }
+}
+
+// A page's number is 6 mm tall, and halfway down the white strip at its left.
+const number_unit = 0.6
+
+const number_corner = Spot {
+  x: 4.0,
+  y: (F64(guide_height) - F64(font.cap_height) * number_unit) / 2.0,
+}
+
+pub fn lay_out_number(number: Size) -> Lettering {
+  var strokes = List<PenStroke>(), corner = number_corner
+  for digit in "{number}".chars {
+    glyph = font.glyph(digit) else panic("the font has every digit")
+    for stroke in glyph.strokes {
+      strokes.push(PenStroke {
+        from: on_page(stroke.from, corner, number_unit),
+        to: on_page(stroke.to, corner, number_unit),
+      })
+    }
+
+    corner.x += F64(glyph.width + letter_gap) * number_unit
+  }
+
+  Lettering { pen_radius: F64(pen_width) / 2.0 * number_unit, strokes }
 }

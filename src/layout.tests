@@ -207,5 +207,34 @@ test "a caption's height is that of a capital's ink" {
   lettering = lay_out(clue)
   stem = lettering.strokes[1]
   ink = stem.to.y - stem.from.y + 2.0 * lettering.pen_radius
-  expect (ink - F64(caption(clue).letter_height)).abs() < 0.001
+  expect is_near(ink, F64(caption(clue).letter_height))
+}
+
+fn is_near(a: F64, b: F64) -> Bool { (a - b).abs() < 0.001 }
+
+// The strip is 12 mm tall, and its dots are over 100 mm from the left.
+test "a page's number is 6 mm tall, at the left of the white strip" {
+  lettering = lay_out_number(each(1..100))
+  radius = lettering.pen_radius
+  ends = lettering.strokes.flat_map(stroke => [stroke.from, stroke.to])
+  expect ends.all(end => 3.0 < end.x - radius and end.x + radius < 15.0)
+  expect ends.all(end => 2.999 < end.y - radius and end.y + radius < 9.001)
+  expect ends.any(end => is_near(end.y - radius, 3.0))
+  expect ends.any(end => is_near(end.y + radius, 9.0))
+}
+
+test "a page's number is a small copy of the same digits as a clue" {
+  number = each(1..100)
+  (small, large) = (lay_out_number(number), lay_out("{number}"))
+  expect small.strokes.size == large.strokes.size
+
+  shrink = small.pen_radius / large.pen_radius
+  (origin, large_origin) = (small.strokes[0].from, large.strokes[0].from)
+  for at, stroke in small.strokes {
+    model = large.strokes[at]
+    for (end, large_end) in [(stroke.from, model.from), (stroke.to, model.to)] {
+      expect is_near(end.x - origin.x, (large_end.x - large_origin.x) * shrink)
+      expect is_near(end.y - origin.y, (large_end.y - large_origin.y) * shrink)
+    }
+  }
 }
