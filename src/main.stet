@@ -2,41 +2,99 @@ import cli
 import io
 import system
 import ./geometry { Dpi }
+import ./hunt { Hunt }
 import ./output
 import ./page { Page }
+import ./pdf_writer { Document, Paper }
 import ./png_writer
 
 // Hides a short clue in a random-dot stereogram, and saves it as a PNG. Print that sideways on A4
-// or Letter paper, at its actual size.
+// or Letter paper, at its actual size. With --hunt, it saves a PDF with a numbered sheet for each
+// clue in a file, and prints the planner's key.
 data Options {
-  clue: Text,           // the words to hide, in quotes
-  out: cli.FileOrDash,  // where to save the picture
-  seed: u64 = 0,        // chooses the speckles
-  dpi: Dpi = 100,       // speckles to the inch
+  clue: Text?,            // the words to hide, in quotes
+  hunt: cli.FileOrDash?,  // a file of clues, with blank lines between them, in place of CLUE
+  out: cli.FileOrDash,    // where to save the picture, or the hunt's PDF
+  paper: Paper?,          // the size of a hunt's sheets, which is a4 by default
+  seed: u64 = 0,          // chooses the speckles
+  dpi: Dpi = 100,         // speckles to the inch
 }
 
-Options is cli.Cli { clue as "CLUE", out as "-o --out FILE" }
+Options is cli.Cli {
+  clue as "CLUE", hunt as "--hunt FILE", out as "-o --out FILE", paper as "--paper"
+}
 
-const exit_clue_refused = 1
-const exit_not_written = 3
+const exit_refused = 1
+const exit_io_failed = 3
 
 fn main() -> u8 {
   options = cli.read<Options>("stereogram") catch e { return cli.report(e) }
+  if options.hunt is some(file) {
+    if options.clue is not none { return misused("--hunt can't be given with a CLUE") }
+    out = options.out.path()
+      else return misused("a hunt needs a file for -o, as its key is printed")
+    return make_hunt(file.path(), out, options.paper else :a4, options.seed, options.dpi)
+  }
 
+  if options.paper is not none { return misused("--paper is only for --hunt") }
+  clue = options.clue else return misused("a CLUE or --hunt is needed")
+  make_page(clue, options.out.path(), options.seed, options.dpi)
+}
+
+fn misused(message: LogLine) -> u8 { cli.report(cli.invalid("stereogram", message)) }
+
+fn make_page(argument: Str, out: Path?, seed: u64, dpi: Dpi) -> u8 {
   // An argument has a private character in place of each byte that isn't UTF-8.
-  clue = system.raw_name_bytes(options.clue).into_text()
-    else return io.report(exit_clue_refused, "stereogram: the clue isn't UTF-8 text")
+  clue = system.raw_name_bytes(argument).into_text()
+    else return io.report(exit_refused, "stereogram: the clue isn't UTF-8 text")
 
-  var sheet = Page.new(clue, options.seed, options.dpi) catch refusal {
-    return io.report(exit_clue_refused, "stereogram: {system.unquoted_line(refusal.text())}")
+  var sheet = Page.new(clue, seed, dpi) catch refusal {
+    return io.report(exit_refused, "stereogram: {system.unquoted_line(refusal.text())}")
   }
 
   format = sheet.format
-  output.save_or_print(options.out.path(), add => {
+  output.save_or_print(out, add => {
     png_writer.write(format, (y, edit packed) => sheet.draw_row(y, edit packed), add)
   }) catch e {
-    return io.report(exit_not_written, "stereogram: couldn't write the picture: {e}")
+    return io.report(exit_io_failed, "stereogram: couldn't write the picture: {e}")
   }
 
   0
+}
+
+// Reads standard input if `file` is none.
+fn make_hunt(file: Path?, out: Path, paper: Paper, seed: u64, dpi: Dpi) -> u8 {
+  contents = io.reader_or_stdin(file).read_all() catch e {
+    return io.report(exit_io_failed, "stereogram: couldn't read the hunt: {e}")
+  }
+
+  clues = hunt.parse(contents) catch refusal {
+    for problem in refusal.problems {
+      Log.line("stereogram: {system.unquoted_line(problem.text())}")
+    }
+
+    return exit_refused
+  }
+
+  output.save_or_print(out, add => write_pdf(clues, paper, seed, dpi, add)) catch e {
+    return io.report(exit_io_failed, "stereogram: couldn't save the PDF: {e}")
+  }
+
+  io.write_stdout(hunt.key(clues)) catch e {
+    return io.report(exit_io_failed, "stereogram: saved the PDF, but couldn't print the key: {e}")
+  }
+
+  0
+}
+
+// Only one page is in memory at a time.
+fn write_pdf(clues: Hunt, paper: Paper, seed: u64, dpi: Dpi, add: fn([u8]) fails io.Error) {
+  var document = Document.start(paper, add)
+  for clue in clues {
+    var sheet = Page.new(clue.text, seed, dpi) catch _ { panic("a hunt's clues can all be drawn") }
+    format = sheet.format
+    document.add_sheet(format, (y, edit packed) => sheet.draw_row(y, edit packed), add)
+  }
+
+  document.finish(add)
 }

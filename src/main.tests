@@ -1,6 +1,7 @@
 // These tests run the real main on a simulated machine.
 import server/scenarios {
   CommandResult, check_all_or_nothing, main_host, read_file, read_file_bytes, run_command,
+  write_file,
 }
 import shlex
 
@@ -129,5 +130,138 @@ test "a disk that fills up at any flush leaves only the old page" with scenarios
 
     expect read_file("old.png") == "an earlier page"
     main_host().edit_disk(disk => { expect disk.files.size == 1 })
+  })
+}
+
+const two_clues = "Under the old oak\n@ the oak by the pond\n\nDig by the gate!\n"
+
+fn run_hunt(file: [u8], options: Str = "") -> CommandResult {
+  write_file("hunt.txt", file)
+  run_command("--hunt hunt.txt -o hunt.pdf {options}")
+}
+
+fn saved_pdf() -> List<u8> { read_file_bytes("hunt.pdf") else panic("nothing was saved") }
+
+fn printed(lines: [Str]) -> CommandResult { CommandResult { stdout: lines.join("\n") + "\n" } }
+
+test "a hunt becomes a PDF on A4, and a key" with scenarios {
+  with_tool(() => {
+    expect run_hunt(two_clues) == printed([
+      "1. UNDER | THE OLD | OAK (35 mm)",
+      "   Hand out at the start",
+      "2. DIG BY | THE | GATE! (42 mm)",
+      "   Hide at: the oak by the pond",
+      "Treasure",
+      "   Hide at: the answer to 2",
+    ])
+
+    pdf = saved_pdf()
+    expect pdf.starts_with("%PDF-") and pdf.ends_with("%%EOF\n") and pdf.contains("/Count 2 ")
+    expect pdf.contains("[0 0 841.8898 595.2756]")
+  })
+}
+
+test "a hunt from Windows, with comments, goes on Letter paper" with scenarios {
+  with_tool(() => {
+    file = "\u{feff}# Saturday's hunt\r\n\r\n  @  Zoë's shed & porch #2 \r\nIt’s   cold\r\n"
+      + "# too easy?\r\n\tin here \r\n \t\r\n\r\nX\r\n\r\nCode 4–7–1\r\n@the safe"
+    expect run_hunt(file, "--paper letter --seed 7 --dpi 150") == printed([
+      "1. IT'S | COLD | IN HERE (36 mm)",
+      "   Hand out at the start",
+      "2. X (70 mm)",
+      "   Hide at: Zoë's shed & porch #2",
+      "3. CODE | 4-7-1 (55 mm)",
+      "   Hide at: the answer to 2",
+      "Treasure",
+      "   Hide at: the safe",
+    ])
+
+    expect saved_pdf().contains("[0 0 792.0000 612.0000]")
+  })
+}
+
+test "a hunt can come from standard input" with scenarios {
+  with_tool(() => {
+    input = "Look behind grandmother's clock, then walk 20 steps north and dig by the gate!\n"
+      + "@ the gate\n"
+    expect run_command("--hunt - -o one.pdf --dpi 50", input) == printed([
+      "1. LOOK BEHIND | GRANDMOTHER'S | CLOCK, THEN | WALK 20 STEPS | NORTH AND DIG | BY THE GATE!"
+        + " (17 mm)",
+      "   Hand out at the start",
+      "Treasure",
+      "   Hide at: the gate",
+    ])
+  })
+}
+
+test "places and comments leave no trace in the PDF" with scenarios {
+  with_tool(() => {
+    expect run_hunt("oak\n\ngate", "--dpi 50").exit_code == 0
+    bare = saved_pdf()
+    expect run_hunt("# easy\n@ the pond\noak\n\ngate\n@ the lane\n", "--dpi 50").exit_code == 0
+    expect saved_pdf() == bare
+  })
+}
+
+fn expect_refused(file: [u8], messages: [Str]) {
+  write_file("hunt.pdf", "an earlier hunt")
+  stderr = messages.map(message => "stereogram: {message}\n").join("")
+  expect run_hunt(file) == CommandResult { exit_code: 1, stderr }
+  expect read_file("hunt.pdf") == "an earlier hunt"
+}
+
+test "a refused hunt has a line for each problem, and leaves the old PDF alone" with scenarios {
+  with_tool(() => {
+    expect_refused(
+      "Under the old oak\n\n# the kitchen\n@ the cupboard\nSalt & pepper\n\nDig by the gate!\n\n"
+        + "Look up\n@ the loft\n@ the roof\n",
+      ["line 4: the font has no & (U+0026)", "line 9: the clue has more than one place"],
+    )
+
+    expect_refused("@ x\n\na\n@\n\nb\u{b}c", [
+      "line 1: there's a place but no clue",
+      "line 3: the place after @ is empty",
+      "line 6: the font has no \\x0b (U+000B)",
+    ])
+
+    expect_refused("Go\n\n".repeat(100), ["the hunt has 100 clues, and can't have over 99"])
+    expect_refused("# nothing yet\n", ["the hunt has no clues"])
+    expect_refused(['i', 't', 0x92, 's'], ["the hunt isn't UTF-8 text"])
+  })
+}
+
+test "a wrong command line for a hunt exits with 2" with scenarios {
+  with_tool(() => {
+    write_file("hunt.txt", two_clues)
+    for arguments in [
+      "--hunt hunt.txt",
+      "--hunt hunt.txt -o x oak",
+      "--hunt hunt.txt -o x ''",
+      "--hunt hunt.txt -o -",
+      "--hunt hunt.txt -o x --paper a3",
+      "oak -o x --paper a4",
+    ] {
+      ended = run_command(arguments)
+      expect ended.exit_code == 2 and ended.stdout == ""
+    }
+
+    expect read_file("x") is none
+  })
+}
+
+test "a hunt that can't be read or saved exits with 3, and has no key" with scenarios {
+  with_tool(() => {
+    expect run_command("--hunt hunt.txt -o old.png") == CommandResult {
+      exit_code: 3,
+      stderr: "stereogram: couldn't read the hunt: \"hunt.txt\": no such file or folder\n",
+    }
+
+    expect read_file("old.png") == "an earlier page"
+
+    write_file("hunt.txt", "Look up\n")
+    expect run_command("--hunt hunt.txt -o missing/hunt.pdf") == CommandResult {
+      exit_code: 3,
+      stderr: "stereogram: couldn't save the PDF: \"missing/hunt.pdf\": no such file or folder\n",
+    }
   })
 }
