@@ -38,3 +38,5 @@
 - A clue with several faults is reported once. A hunt of over 99 clues has its faulty ones reported
   too.
 - OUT is the hunt file if it's that file by any name or link, or if standard input comes from it.
+- For a hunt, `-o /dev/stdout` and `-o /dev/fd/1` are refused as `-o -` is, since the key would end
+  up in the PDF.

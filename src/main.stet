@@ -27,12 +27,14 @@ Options is cli.Cli {
 const exit_refused = 1
 const exit_io_failed = 3
 
+const no_room_for_key = "a hunt's PDF can't go to standard output, since its key does"
+
 fn main() -> u8 {
   options = cli.read<Options>("stereogram") catch e { return cli.report(e) }
   if options.hunt is some(file) {
     if options.clue is not none { return misused("--hunt can't be given with a CLUE") }
-    out = options.out.path()
-      else return misused("a hunt needs a file for -o, as its key is printed")
+    out = options.out.path() else return misused(no_room_for_key)
+    if output.is_standard_output(out) { return misused(no_room_for_key) }
     return make_hunt(file.path(), out, options.paper else :a4, options.seed, options.dpi)
   }
 
@@ -64,6 +66,12 @@ fn make_page(argument: Str, out: Path?, seed: u64, dpi: Dpi) -> u8 {
 
 // Reads standard input if `file` is none.
 fn make_hunt(file: Path?, out: Path, paper: Paper, seed: u64, dpi: Dpi) -> u8 {
+  is_overwritten = output.would_replace(out, file) catch e {
+    return io.report(exit_io_failed, "stereogram: couldn't check the hunt's files: {e}")
+  }
+
+  if is_overwritten { return misused("--out is the hunt file itself") }
+
   contents = io.reader_or_stdin(file).read_all() catch e {
     return io.report(exit_io_failed, "stereogram: couldn't read the hunt: {e}")
   }

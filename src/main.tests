@@ -238,6 +238,7 @@ test "a wrong command line for a hunt exits with 2" with scenarios {
       "--hunt hunt.txt -o x oak",
       "--hunt hunt.txt -o x ''",
       "--hunt hunt.txt -o -",
+      "--hunt hunt.txt -o /dev/stdout",
       "--hunt hunt.txt -o x --paper a3",
       "oak -o x --paper a4",
     ] {
@@ -263,5 +264,19 @@ test "a hunt that can't be read or saved exits with 3, and has no key" with scen
       exit_code: 3,
       stderr: "stereogram: couldn't save the PDF: \"missing/hunt.pdf\": no such file or folder\n",
     }
+  })
+}
+
+test "the hunt file is never replaced by its PDF" with scenarios {
+  with_tool(() => {
+    write_file("hunt.txt", "Look up\n")
+    for out in ["hunt.txt", "./hunt.txt"] {
+      expect run_command("--hunt hunt.txt -o {out}") == CommandResult {
+        exit_code: 2,
+        stderr: "stereogram: --out is the hunt file itself (see --help)\n",
+      }
+    }
+
+    expect read_file("hunt.txt") == "Look up\n"
   })
 }

@@ -2,6 +2,7 @@
 import file_changes
 import file_details
 import io
+import system { Stdin }
 
 // Smaller writes cost more calls, and larger ones more memory. The disk's cache takes them fastest
 // if they start on its pages, so each is exactly this long.
@@ -14,6 +15,19 @@ pub fn save_or_print(out: Path?, fill: fn(fn([u8]) fails io.Error) fails io.Erro
   } else {
     io.save_or_print(out, fill)
   }
+}
+
+// These are other names for `-`.
+pub fn is_standard_output(out: Path) -> Bool {
+  out.display() is "/dev/stdout" | "/dev/fd/1" | "/proc/self/fd/1"
+}
+
+// Whether `out` is the input under any name. That's standard input if `input` is none.
+pub fn would_replace(out: Path, input: Path?) -> Bool fails io.Error {
+  if input is some(path) { return io.is_same_file(path, out) }
+
+  :ok(redirected) = Stdin.stat_file() else return false
+  io.stat(out) is some(found) and found.is_same_file(redirected)
 }
 
 // Links, pipes, devices and descriptors are left to `io.save_or_print`. So is a path that can't be
