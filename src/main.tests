@@ -1,7 +1,7 @@
 // These tests run the real main on a simulated machine.
 import server/scenarios {
-  CommandResult, check_all_or_nothing, main_host, read_file, read_file_bytes, run_command,
-  write_file,
+  CommandResult, check_all_or_nothing, check_concurrent, main_host, read_file, read_file_bytes,
+  run_command, write_file,
 }
 import shlex
 
@@ -278,5 +278,38 @@ test "the hunt file is never replaced by its PDF" with scenarios {
     }
 
     expect read_file("hunt.txt") == "Look up\n"
+  })
+}
+
+test "whatever fails, the file is the old one or the whole hunt" with scenarios {
+  with_tool(() => {
+    // At 50 dpi a sheet is 45 KB, so the first flush comes partway through the second.
+    write_file("hunt.txt", two_clues)
+    write_file("hunt.pdf", "an earlier hunt")
+    check_all_or_nothing("--hunt hunt.txt -o hunt.pdf --dpi 50")
+  })
+}
+
+test "a disk that fills up on any sheet leaves only the old PDF, and no key" with scenarios {
+  with_tool(() => {
+    write_file("hunt.txt", two_clues)
+    write_file("hunt.pdf", "an earlier hunt")
+    free_kb = each(32, 160, 224, 350)
+    main_host().edit_disk(disk => { disk.free_bytes = free_kb * 1024 })
+    expect run_command("--hunt hunt.txt -o hunt.pdf") == CommandResult {
+      exit_code: 3,
+      stderr: "stereogram: couldn't save the PDF: \"hunt.pdf\": the disk is full\n",
+    }
+
+    expect read_file("hunt.pdf") == "an earlier hunt"
+    main_host().edit_disk(disk => { expect disk.files.size == 3 })
+  })
+}
+
+test "two hunts that are saved to one name at once leave one of them whole" with scenarios {
+  with_tool(() => {
+    write_file("a.txt", two_clues)
+    write_file("b.txt", "Look up\n")
+    check_concurrent("--hunt a.txt -o hunt.pdf --dpi 50", "--hunt b.txt -o hunt.pdf --dpi 50")
   })
 }
