@@ -1,5 +1,5 @@
 #!/usr/bin/env python3
-"""Checks that the built program's peak memory doesn't grow with the page."""
+"""Checks that the built program's peak memory doesn't grow with the page, or with a hunt."""
 import ctypes
 import os
 import subprocess
@@ -19,24 +19,45 @@ if sys.platform != "linux":
 assert ctypes.CDLL(None).prctl(PR_SET_CHILD_SUBREAPER, 1, 0, 0, 0) == 0
 
 
-def peak_kb(clue, dpi, out):
+def peak_kb(arguments):
     """The shell's child waits for its input to close, so that it can't end before the shell."""
     script = 'exec 3<&0; (read -r _ <&3; exec "$@") &'
-    command = ["sh", "-c", script, "sh", PROGRAM, clue, "--dpi", str(dpi), "-o", out]
-    with open("printed.png", "wb") as printed:
+    command = ["sh", "-c", script, "sh", PROGRAM, *arguments]
+    with open("printed", "wb") as printed:
         shell = subprocess.Popen(command, stdin=subprocess.PIPE, stdout=printed)
     assert shell.wait() == 0
     shell.stdin.close()
 
     _, status, usage = os.wait4(-1, 0)
     assert status == 0
-    assert os.path.getsize("printed.png" if out == "-" else out) > 18 * dpi * dpi
     return usage.ru_maxrss
+
+
+def page_peak_kb(clue, dpi, out):
+    peak = peak_kb([clue, "--dpi", str(dpi), "-o", out])
+    assert os.path.getsize("printed" if out == "-" else out) > 18 * dpi * dpi
+    return peak
+
+
+def hunt_peak_kb(pages, dpi, out):
+    with open("hunt.txt", "w") as hunt:
+        hunt.write(f"{FULL_PAGE}\n\n" * pages)
+    peak = peak_kb(["--hunt", "hunt.txt", "--dpi", str(dpi), "-o", out])
+    with open("printed") as key:
+        assert len(key.readlines()) == 2 * pages + 2
+    assert out == os.devnull or os.path.getsize(out) > pages * 18 * dpi * dpi
+    return peak
 
 
 # The largest page has 576 times the pixels of the smallest, and its file is 26 MB.
 for out in ["saved.png", "-"]:
     for clue in ["W", FULL_PAGE]:
-        smallest, largest = peak_kb(clue, 50, out), peak_kb(clue, 1200, out)
+        smallest, largest = page_peak_kb(clue, 50, out), page_peak_kb(clue, 1200, out)
         print(f"-o {out}: {smallest} KB at 50 dpi, and {largest} KB at 1200")
         assert largest < smallest + 1024 and largest < 4096
+
+# The largest hunt is 2.6 GB, so that one isn't kept.
+for dpi, out in [(200, "saved.pdf"), (1200, os.devnull)]:
+    shortest, longest = hunt_peak_kb(1, dpi, out), hunt_peak_kb(99, dpi, out)
+    print(f"at {dpi} dpi: {shortest} KB for a hunt of 1 page, and {longest} KB for 99")
+    assert longest < shortest + 1024 and longest < 4096
