@@ -41,6 +41,10 @@ type Paragraph { first_line: Int, lines: List<Str> = [], places: List<Str> = [] 
 const padding = ascii_set(" \t\r")
 
 pub fn parse(file: [u8]) -> Hunt fails Refusal {
+  claim if succeeds {
+    every clue in result { clue.caption == layout.caption(clue.text) }
+  }
+
   text = file.utf8() else fail Refusal { problems: [:not_utf8] }
   found = paragraphs(text.trim_prefix("\u{feff}"))
 

@@ -75,6 +75,7 @@ pub fn lay_out(clue: Str) -> Lettering fails Refusal {
 
   // A capital's ink is ten of these tall.
   claim if succeeds { 1.6 <= result.pen_radius <= 7.0 }
+  claim if succeeds { result.pen_radius == F64(arrange(clue).scale) / 10.0 }
 
   arranged = arrange(clue)
   place(arranged.words, arranged.lines, arranged.scale)
@@ -87,6 +88,12 @@ pub fn caption(clue: Str) -> Caption fails Refusal {
 
   // A capital's ink is ten units tall, and the scale is in tenths.
   Caption { lines, letter_height: arranged.scale }
+}
+
+// A capital's ink is ten pen radii tall.
+pub proof fn caption_gives_the_height(clue: Str) {
+  require caption(clue) succeeds, lay_out(clue) succeeds
+  claim F64(caption(clue).letter_height) / 10.0 == lay_out(clue).pen_radius
 }
 
 fn as_drawn(words: [Word]) -> Text {
@@ -176,6 +183,7 @@ fn place(words: [Word], lines: [Line], scale: Scale) -> Lettering fails Refusal 
   proved require are_measured(words), is_wrapped(words, lines, scale, words.size)
   claim if succeeds { are_in_view(result.strokes, result.pen_radius) }
   claim if succeeds { 1.6 <= result.pen_radius <= 7.0 }
+  claim if succeeds { result.pen_radius == F64(scale) / 10.0 }
 
   unit = F64(scale) / 10.0
   pen_radius = F64(pen_width) / 2.0 * unit

@@ -66,6 +66,13 @@ fn make_page(argument: Str, out: Path?, seed: u64, dpi: Dpi) -> u8 {
 
 // Reads standard input if `file` is none.
 fn make_hunt(file: Path?, out: Path, paper: Paper, seed: u64, dpi: Dpi) -> u8 {
+  claim before output.save_or_print(_, _) {
+    output.would_replace(out, file) returned false and hunt.parse returned _
+  }
+
+  claim before io.write_stdout(_) { output.save_or_print returned _ }
+  claim (result == 0) == (io.write_stdout returned _)
+
   is_overwritten = output.would_replace(out, file) catch e {
     return io.report(exit_io_failed, "stereogram: couldn't check the hunt's files: {e}")
   }
