@@ -1,7 +1,7 @@
 # Treasure Hunt Stereograms
 
 Hides a short clue in a page of random speckles. The letters rise out of the noise when the reader's
-eyes drift apart.
+eyes drift apart. It makes one clue as a PNG, or [a whole hunt](#a-whole-hunt) as a PDF with a key.
 
     stet build -o tmp/stereogram
     tmp/stereogram "Under the old oak" -o clue1.png
@@ -14,6 +14,8 @@ the two dots at the top become three. Then lower your gaze without refocusing.
 | Option | Meaning |
 |-|-|
 | `-o FILE` | Where to save the picture, or `-` for standard output. An existing file is replaced. |
+| `--hunt FILE` | Makes a PDF of the clues in this file, or in standard input for `-`. It takes the place of the clue. |
+| `--paper SIZE` | The size of a hunt's sheets, `a4` or `letter`. It's A4 by default. |
 | `--seed N` | Chooses the speckles. It's 0 by default. The same clue, seed and dpi give the same file. |
 | `--dpi N` | Speckles to the inch, from 50 to 1200. It's 100 by default. Coarser ones are easier to see, and much above 200 the page may look plain grey. |
 
@@ -30,6 +32,57 @@ the file. The largest, with 100 million, takes under 0.1 s and about 1.2 MB of m
 are with AVX-512, and with only AVX2 they're about 40% longer. bench/hunts.py times and compares
 builds.
 
+## A whole hunt
+**Write the clues** in a UTF-8 file, such as hunt.txt:
+
+    # Saturday's hunt
+    Under the old oak
+    @ the oak by the pond
+
+    Dig by the gate!
+
+    Look in
+    the shed
+    @ the shed, behind the mower
+
+Blank lines separate the clues, and there can be up to 99. A line that starts with `@` names the place
+that its clue leads to. That's optional, and may have any characters. A line that starts with `#` is
+skipped. Spaces and tabs at the ends of a line don't count.
+
+**Make the PDF.** Once it's saved, the key is printed. Add `> key.txt` to keep that.
+
+    tmp/stereogram --hunt hunt.txt -o hunt.pdf
+
+    1. UNDER | THE OLD | OAK (35 mm)
+       Hand out at the start
+    2. DIG BY | THE | GATE! (42 mm)
+       Hide at: the oak by the pond
+    3. LOOK IN | THE | SHED (36 mm)
+       Hide at: the answer to 2
+    Treasure
+       Hide at: the shed, behind the mower
+
+Each entry has a sheet's number, its lines as they're drawn, and its letters' height.
+
+**Print it** on one side of the paper, at its actual size and not "fit to page". The PDF asks for
+that, but some readers ignore it, so check that a picture is 254 mm wide. Each sheet has its number
+at the top left, and otherwise the same picture that its clue gives alone. The PDF holds no clue,
+place or comment as text, so a player can print it.
+
+**Hide the sheets** as the key says. Here, sheet 2 goes at the oak, sheet 3 by the gate and the
+treasure in the shed. Then hand out sheet 1.
+
+If it fails, there's no key, and any old PDF is left as it was.
+
+| Exit code | Why |
+|-|-|
+| 1 | The file isn't UTF-8, has no clues or has over 99, or a clue is faulty: it would be refused alone, or has only a place, an empty place or two places. Every faulty clue is listed by its first line, as in `line 4: the font has no & (U+0026)`. |
+| 2 | The command line is wrong, as when `-o` is `-` or the hunt file itself. |
+| 3 | The hunt couldn't be read, or the PDF couldn't be saved. It's also 3 if the key couldn't be printed, but by then the new PDF has been saved. |
+
+A hunt of 99 clues takes 0.2 s and makes an 18 MB file. At 1200 dpi it takes 8 s and makes 2.6 GB,
+which may be too much for a PDF reader. Either needs about 1.2 MB of memory.
+
 ## How it works
 src/layout.stet places the strokes of src/font.stet on the page. Then src/page.stet takes each row
 through these, in order:
@@ -40,19 +93,21 @@ through these, in order:
 | geometry.stet | Turns each depth into a separation |
 | chains.stet | Links the pairs that both eyes can see into chains, and colours them |
 | speckles.stet | Makes the noise for those colours, and packs them |
-| png_writer.stet | Makes the row's part of the PNG |
+| png_writer.stet, pdf_writer.stet | Make the row's part of the PNG, or of a hunt's PDF |
 | output.stet | Saves or prints it |
 
-Most of them work on 64 pixels at once (src/blocks.stet). src/sight.stet defines what's visible. The
-plain versions that the fast code is compared with are in src/plain.tests and src/layout.tests.
-The claims stand beside the code, and most of their lemmas are in src/proofs/.
+src/hunt.stet reads a hunt file and makes its key. Every clue is checked before any is drawn.
+
+Most of those steps work on 64 pixels at once (src/blocks.stet). src/sight.stet defines what's
+visible. The plain versions that the fast code is compared with are in src/plain.tests and
+src/layout.tests. The claims stand beside the code, and most of their lemmas are in src/proofs/.
 
 ## What's proved
 The proofs are of the code that main calls, for every input, but only for calls that don't panic.
 
 **Each row of speckles,** as `Page.draw_row` hands it out, packed and across the whole page. These
 start from the row that the depth map drew and from `geometry.separation`, and stop before the row
-is put in the PNG.
+is put in the PNG or the PDF.
 - Both pixels of every visible pair are the same colour. A pair is visible if a slow line-of-sight
   check finds that both eyes see its point through the paper.
 - Exactly the hidden points are left out. Every visible pair is linked once the row is done, so no
@@ -73,6 +128,14 @@ is put in the PNG.
 above what the same formula gives in 64-bit floats, and gives that very relief unless it marks the
 column as unsure. That's for a tile on the page, which is only treated as upright if its stroke is.
 
+**A hunt:**
+- Saving only starts once the hunt file has been accepted, and the check that `-o` isn't that file has
+  passed. What those two checks accept is only tested.
+- The key is only printed after the save has succeeded. Once the command line is accepted, the exit
+  code is 0 exactly if the key was printed.
+- The letters' height that's kept for each clue is ten times the radius of the pen that lays it out.
+  Putting that height in the key is only tested.
+
 ## What's checked at run time
 `DepthMap.new` checks that its tolerance suits each stroke, which the last proof relies on. A test
 tries that at every size of letter and every dpi. Indexes and sums that aren't proved safe are
@@ -89,9 +152,12 @@ checked too, apart from the sums in vector lanes that are written with wrapping 
   size and palette, and the guide dots.
 - Passing the rows to the PNG, and its bytes. test/pages.py reads a clue back from the finished file
   by matching its speckles, as eyes would.
-- That a failed save leaves the old file whole, even after part of the page has been written.
+- Reading a hunt file, which is compared with a plain version, and the key's lines and places.
+- The PDF. test/hunts.py reads it back, and checks its structure, sizes and numbers, that it has no
+  text, that its bytes repeat, and that each picture is the one in its clue's own PNG.
+- That a failed save leaves the old file whole, even after part of a page or a hunt has been written.
 - That drawing doesn't panic, which is tried at every dpi.
 - The speed, and the memory. On Linux, test/memory.py checks that the largest page's peak is under
-  4 MB, and less than 1 MB above the smallest's.
+  4 MB, and less than 1 MB above the smallest's. It checks the same of 99 pages against one.
 
-Nobody has yet tried a printed page with real eyes.
+Nobody has yet tried a printed page with real eyes, or opened a hunt in an ordinary PDF reader.
