@@ -1,9 +1,9 @@
 # Notes
 
 ## Open questions
-- What if a hunt's key can't be printed, as on a full disk? A failure should leave the old PDF, but
-  the key only goes out once the new one is saved. Here the new PDF stays, the message says so, and
-  the exit code is 3. Running it again gives the same PDF and the key.
+- What should the hint be if it would be the whole clue? That happens when no word has a second
+  letter or digit, as in `X`, `4 7 1` or `-->`. Printing it would break rule 10, so here all of such
+  a clue's characters become `_`, on the sheet and in the key: `4 7 1` gives `_ _ _`.
 
 ## Rules that must always hold
 1. Both pixels of every visible pair are the same colour.
@@ -18,6 +18,9 @@
    with that seed and dpi, and the key's entry N says what it shows.
 9. I get the whole hunt or nothing, the same bytes each time, and 99 pages don't fill my memory.
 10. The PDF never gives the game away: it holds no clue, place or comment as text.
+11. A hint on a sheet is the one that the key gives for that sheet, and none of it is cut off.
+12. Hints change nothing else on a sheet, and without `--hints` I get the same PDF and key as before
+    there were hints.
 
 ## Other rules
 - A line of sight that grazes a nearer point, so that both would share a pixel, is blocked.
@@ -40,3 +43,6 @@
 - OUT is the hunt file if it's that file by any name or link, or if standard input comes from it.
 - For a hunt, `-o /dev/stdout` and `-o /dev/fd/1` are refused as `-o -` is, since the key would end
   up in the PDF.
+- A hint is measured by its ink, as a clue is. Its capitals' tops are 2 mm under the picture however
+  small they are, and the tails of `Q`, `,` and `;` hang a tenth of their height below them.
+- A hint has no smallest size, so `--hints` never makes a clue faulty.
