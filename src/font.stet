@@ -103,6 +103,14 @@ pub fn glyph(character: Char) -> Glyph? {
   Glyph { width, strokes }
 }
 
+// A hint also has blanks, which a clue may not.
+pub fn hint_glyph(character: Char) -> Glyph? {
+  if character != '_' { return glyph(character) }
+
+  foot = Stroke { from: Point { x: 0, y: cap_height }, to: Point { x: 4, y: cap_height } }
+  Glyph { width: foot.to.x, strokes: [foot] }
+}
+
 pub spec fn are_within(strokes: [Stroke], width: Int) -> Bool {
   every stroke in strokes { stroke.from.x <= width and stroke.to.x <= width }
 }

@@ -29,3 +29,10 @@ test "small letters and curly quotes are drawn as their plain forms" {
 }
 
 test "other characters have no glyph" { expect glyph(each(' ', '\n', 'é', '~', '宝')) is none }
+
+test "only a hint has blanks, and they look like nothing else" {
+  expect glyph('_') is none and hint_glyph('_') is not none
+  for character in drawable.chars {
+    expect hint_glyph(character) == glyph(character) and glyph(character) != hint_glyph('_')
+  }
+}

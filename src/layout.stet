@@ -1,5 +1,5 @@
 // Wraps a clue into centred lines, in the largest letters that fit the page, and places a page's
-// number.
+// number and hint.
 part proofs/fitting
 
 import ./font { Glyph }
@@ -260,4 +260,47 @@ pub fn lay_out_number(number: Size) -> Lettering {
   }
 
   Lettering { pen_radius: F64(pen_width) / 2.0 * number_unit, strokes }
+}
+
+// A hint's ink starts 2 mm below the picture, and is 4 mm tall if there's room.
+const hint_top = page_height + 2
+const largest_hint_unit = 0.4
+
+// Centres the hint on one line, which is never wider than the picture.
+pub fn lay_out_hint(hint: Str) -> Lettering {
+  var glyphs = List<(Int, Glyph)>(), next_offset = 0, width = 0
+  for character in hint.chars {
+    if character == ' ' {
+      next_offset = width + word_gap
+    } else {
+      glyph = font.hint_glyph(character) else panic("a hint has only blanks and drawn characters")
+      glyphs.push((next_offset, glyph))
+      width = next_offset + glyph.width
+      next_offset = width + letter_gap
+    }
+  }
+
+  unit = hint_unit(width)
+  var strokes = List<PenStroke>()
+  for (offset, glyph) in glyphs {
+    corner = hint_corner(offset, width, unit)
+    for stroke in glyph.strokes {
+      strokes.push(PenStroke {
+        from: on_page(stroke.from, corner, unit),
+        to: on_page(stroke.to, corner, unit),
+      })
+    }
+  }
+
+  Lettering { pen_radius: F64(pen_width) / 2.0 * unit, strokes }
+}
+
+fn hint_unit(width: Int) -> F64 {
+  min(largest_hint_unit, F64(page_width) / F64(width + pen_width))
+}
+
+// Returns the top left corner of a glyph that's `offset` units along a hint.
+fn hint_corner(offset: Int, width: Int, unit: F64) -> Spot {
+  left = F64(offset) - F64(width) / 2.0
+  Spot { x: F64(page_width) / 2.0 + left * unit, y: F64(hint_top) + F64(pen_width) / 2.0 * unit }
 }

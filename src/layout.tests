@@ -192,14 +192,13 @@ test "drawing a caption's lines at its height gives the clue's strokes" (pieces:
   }
 
   shown = caption(clue)
-  var lines = List<Run>()
-  for line in shown.lines {
-    var run = Run {}
-    for word in line.split(' ') { run.add(plain_spell(word), word_gap) }
-    lines.push(run)
-  }
+  expect plain_place(shown.lines.map(line => plain_line(line)), shown.letter_height) == lettering
+}
 
-  expect plain_place(lines, shown.letter_height) == lettering
+fn plain_line(line: Str) -> Run {
+  var run = Run {}
+  for word in line.split(' ') { run.add(plain_spell(word), word_gap) }
+  run
 }
 
 test "a caption's height is that of a capital's ink" {
@@ -225,7 +224,10 @@ test "a page's number is 6 mm tall, at the left of the white strip" {
 
 test "a page's number is a small copy of the same digits as a clue" {
   number = each(1..100)
-  (small, large) = (lay_out_number(number), lay_out("{number}"))
+  expect_small_copy(lay_out_number(number), lay_out("{number}"))
+}
+
+fn expect_small_copy(small: Lettering, large: Lettering) {
   expect small.strokes.size == large.strokes.size
 
   shrink = small.pen_radius / large.pen_radius
@@ -237,4 +239,47 @@ test "a page's number is a small copy of the same digits as a clue" {
       expect is_near(end.y - origin.y, (large_end.y - large_origin.y) * shrink)
     }
   }
+}
+
+// The edges of a lettering's ink.
+type Ink { left: F64, right: F64, top: F64, foot: F64 }
+
+fn ink_of(lettering: Lettering) -> Ink {
+  ends = lettering.strokes.flat_map(stroke => [stroke.from, stroke.to])
+  [leftmost, .., rightmost] = ends.sorted_by(end => end.x) else panic("nothing is drawn")
+  [highest, .., lowest] = ends.sorted_by(end => end.y) else panic("nothing is drawn")
+  radius = lettering.pen_radius
+  Ink {
+    left: leftmost.x - radius,
+    right: rightmost.x + radius,
+    top: highest.y - radius,
+    foot: lowest.y + radius,
+  }
+}
+
+test "a hint is centred 2 mm under the picture, and is 4 mm tall unless it fills the width" {
+  // Each word spans 14 units and each gap 9, and the pen adds 2. At 0.4 mm, the picture holds 635.
+  count = each(1..70)
+  ink = ink_of(lay_out_hint("T_ ".repeat(count).trim()))
+  expect is_near(ink.left + ink.right, 254.0) and is_near(ink.top, 186.0)
+  if count <= 27 {
+    expect is_near(ink.foot, 190.0) and ink.left > 0.0
+  } else {
+    expect ink.foot < 190.0 and is_near(ink.left, 0.0)
+  }
+}
+
+test "a hint's blanks are short lines at its letters' foot, with gaps between them" {
+  lettering = lay_out_hint("T__")
+  [_, stem, first, second] = lettering.strokes else panic("a blank isn't one stroke")
+  expect [first.from, first.to, second.from, second.to].all(end => end.y == stem.to.y)
+
+  pen = 2.0 * lettering.pen_radius
+  expect is_near(first.to.x - first.from.x + pen, 2.4)
+  expect is_near(second.from.x - first.to.x - pen, 0.8)
+}
+
+test "a hint's letters are shaped and spaced as a clue's are" {
+  text = each("A B", "(Q), 1!", `"W" - I'M`)
+  expect_small_copy(lay_out_hint(text), plain_place([plain_line(text)], 70))
 }
