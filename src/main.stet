@@ -108,7 +108,7 @@ fn write_pdf(clues: Hunt, paper: Paper, seed: u64, dpi: Dpi, add: fn([u8]) fails
   for clue in clues {
     var sheet = Page.new(clue.text, seed, dpi) catch _ { panic("a hunt's clues can all be drawn") }
     format = sheet.format
-    document.add_sheet(format, (y, edit packed) => sheet.draw_row(y, edit packed), add)
+    document.add_sheet(format, none, (y, edit packed) => sheet.draw_row(y, edit packed), add)
   }
 
   document.finish(add)

@@ -1,11 +1,11 @@
-// Writes a PDF a row at a time, with a four-colour picture and a number on each sheet.
+// Writes a PDF a row at a time, with a four-colour picture, a number and any hint on each sheet.
 //
-// As in the PNG, the rows aren't compressed. The number is drawn over the picture with the font's
-// own strokes, so the file has no text and needs no font. Nor has it a date, so its bytes repeat.
+// As in the PNG, the rows aren't compressed. The number and the hint are drawn with the font's own
+// strokes, so the file has no text and needs no font. Nor has it a date, so its bytes repeat.
 import codec
 import ./blocks { lanes }
 import ./geometry { page_height, page_width }
-import ./layout { Spot }
+import ./layout { Lettering, Spot }
 import ./png_writer { Format }
 
 // On its side, in millimetres.
@@ -45,6 +45,7 @@ pub fn Document.start<E>(paper: Paper, add: fn([u8]) fails E) -> Document fails 
 pub fn Document.add_sheet<E>(
   edit self,
   format: Format,
+  hint: Str?,
   draw_row: fn(Size, edit [u8]),
   add: fn([u8]) fails E,
 ) fails E {
@@ -56,7 +57,7 @@ pub fn Document.add_sheet<E>(
   @begin(sheet, add)
   @put(sheet_entries(@paper, contents, picture) + "\nendobj\n", add)
 
-  commands = drawing(@paper, @sheets.size)
+  commands = drawing(@paper, @sheets.size, hint)
   @begin(contents, add)
   @put("<< /Length {commands.size} >>\nstream\n{commands}\nendstream\nendobj\n", add)
 
@@ -120,14 +121,21 @@ fn picture_entries(format: Format, size: Size) -> Text {
 }
 
 // The commands that draw a sheet.
-fn drawing(paper: Paper, number: Size) -> Text {
+fn drawing(paper: Paper, number: Size, hint: Str?) -> Text {
   size = "{points(F64(page_width))} 0 0 {points(F64(page_height))}"
   corner = on_sheet(Spot { x: 0.0, y: F64(page_height) }, paper)
   var commands = "q {size} {corner} cm /Picture Do Q\n"
+  commands.add(stroking(layout.lay_out_number(number), paper))
+  if hint is some(text) {
+    commands.add("\n{stroking(layout.lay_out_hint(text), paper)}")
+  }
 
-  // The pen is black and round.
-  lettering = layout.lay_out_number(number)
-  commands.add("0 G 1 J {points(2.0 * lettering.pen_radius)} w\n")
+  commands
+}
+
+// The pen is black and round.
+fn stroking(lettering: Lettering, paper: Paper) -> Text {
+  var commands = "0 G 1 J {points(2.0 * lettering.pen_radius)} w\n"
   for stroke in lettering.strokes {
     commands.add("{on_sheet(stroke.from, paper)} m {on_sheet(stroke.to, paper)} l\n")
   }

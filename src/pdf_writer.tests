@@ -8,12 +8,13 @@ fn draw_stripes(y: Size, edit packed: [u8]) {
   packed.copy_from(plain.packed(List.filled_by(4 * packed.size, x => u8((x + y) % 4))))
 }
 
-fn striped(paper: Paper, sheet_count: Int, format: Format) -> List<u8> {
+fn striped(paper: Paper, sheet_count: Int, format: Format, hint: Str? = none) -> List<u8> {
   var bytes = List<u8>()
   var document = Document.start(paper, piece => bytes.extend(piece))
   for _ in 0..sheet_count {
     document.add_sheet(
       format,
+      hint,
       (y, edit packed) => draw_stripes(y, edit packed),
       piece => bytes.extend(piece),
     )
@@ -41,9 +42,16 @@ test "the picture is 254 by 184 mm, in the middle of either paper" {
   expect letter.contains("q 720.0000 0 0 521.5748 36.0000 45.2126 cm /Picture Do Q")
 }
 
+test "a hint is drawn after the number, with a pen of its own, on either paper" {
+  // The blank's stroke is 1.6 mm long, and 5.6 mm under the picture.
+  pen = " l\nS\n0 G 1 J 2.2677 w\n"
+  expect striped(:a4, 1, small, "_").contains("{pen}418.6772 20.9764 m 423.2126 20.9764 l\nS\n")
+  expect striped(:letter, 1, small, "_").contains("{pen}393.7323 29.3386 m 398.2677 29.3386 l\nS\n")
+}
+
 test "the table at the end finds every object" (sheet_count: u8, width: u8, height: u8) {
   format = Format { ..small, width: 1 + Int(width), height: 1 + height % 4 }
-  bytes = striped(:a4, sheet_count, format)
+  bytes = striped(:a4, sheet_count, format, if each(false, true) { "O__" } else { none })
   [.., "startxref", start, "%%EOF"] =
     bytes.last_items(40).utf8_lossy().lines() else panic("the ending is wrong")
 
@@ -64,6 +72,7 @@ test "each row is written before the next is drawn, and a failed write stops the
   var document = Document { paper: :a4 }, drawn = 0
   expect document.add_sheet(
     Format { ..small, height: 100 },
+    none,
     (_, edit packed) => {
       drawn += 1
       packed[0] = u8(drawn)
