@@ -1,10 +1,12 @@
 // Reads a hunt file into its clues, and makes the planner's key to them.
+import ./hints
 import ./layout { Caption }
 
 const max_clues = 99
 
-// `text` is what would be typed to make the same page alone, and `place` is where it leads.
-pub data Clue { text: Text, caption: Caption, place: Text? }
+// `text` is what would be typed to make the same page alone, and `place` is where it leads. Its
+// sheet and the key both show this one `hint`.
+pub data Clue { text: Text, caption: Caption, place: Text?, hint: Text? }
 pub type Hunt = List<Clue> where 1 <= it.size <= max_clues
 
 // All that's wrong with a file. Its faulty clues come first, in order.
@@ -40,7 +42,7 @@ type Paragraph { first_line: Int, lines: List<Str> = [], places: List<Str> = [] 
 // `trim` would take form feeds too.
 const padding = ascii_set(" \t\r")
 
-pub fn parse(file: [u8]) -> Hunt fails Refusal {
+pub fn parse(file: [u8], with_hints: Bool = false) -> Hunt fails Refusal {
   claim if succeeds {
     every clue in result { clue.caption == layout.caption(clue.text) }
   }
@@ -50,7 +52,7 @@ pub fn parse(file: [u8]) -> Hunt fails Refusal {
 
   var clues = List<Clue>(), problems = List<Problem>()
   for paragraph in found {
-    clue = paragraph.clue() catch fault {
+    clue = paragraph.clue(with_hints) catch fault {
       problems.push(:faulty(paragraph.first_line, fault))
       continue
     }
@@ -88,14 +90,15 @@ fn paragraphs(text: Str) -> List<Paragraph> {
   found
 }
 
-fn Paragraph.clue(self) -> Clue fails Fault {
+fn Paragraph.clue(self, with_hints: Bool) -> Clue fails Fault {
   if @lines.is_empty() { fail :only_place }
   if @places.size > 1 { fail :two_places }
   if @places.has("") { fail :empty_place }
 
   text = @lines.join("\n")
   caption = layout.caption(text) catch refusal { fail :not_drawn(refusal) }
-  Clue { text, caption, place: @places.first() }
+  hint = if with_hints { hints.for_clue(caption.lines.join(" ")) } else { none }
+  Clue { text, caption, place: @places.first(), hint }
 }
 
 // Says what each page shows, and where to hide it and the treasure.
@@ -105,6 +108,7 @@ pub fn key(clues: Hunt) -> Text {
     number = at + 1
     text.add("{number}. {clue.caption.lines.join(" | ")} ({clue.caption.letter_height} mm)\n")
     text.add("   {whereabouts}\n")
+    if clue.hint is some(hint) { text.add("   Hint: {hint}\n") }
 
     // Whatever comes next is hidden where this clue leads.
     whereabouts = "Hide at: {clue.place else "the answer to {number}"}"

@@ -132,3 +132,8 @@ test "whoever follows the clues finds each page in turn, then the treasure" (is_
 
   expect held == "Treasure"
 }
+
+test "a hint has the words as they're drawn, on one line, however they were typed" {
+  [clue] = parse("it’s \t 4–7\n# no\n@ the shed\n\u{c}up\rhere", true) else panic("not one clue")
+  expect clue.hint == "I_'_ 4-_ U_ H___"
+}

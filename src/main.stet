@@ -16,6 +16,7 @@ data Options {
   hunt: cli.FileOrDash?,  // a file of clues, with blank lines between them, in place of CLUE
   out: cli.FileOrDash,    // where to save the picture, or the hunt's PDF
   paper: Paper?,          // the size of a hunt's sheets, which is a4 by default
+  hints: Bool,            // show how each word starts, under a hunt's pictures and in its key
   seed: u64 = 0,          // chooses the speckles
   dpi: Dpi = 100,         // speckles to the inch
 }
@@ -35,10 +36,12 @@ fn main() -> u8 {
     if options.clue is not none { return misused("--hunt can't be given with a CLUE") }
     out = options.out.path() else return misused(no_room_for_key)
     if output.is_standard_output(out) { return misused(no_room_for_key) }
-    return make_hunt(file.path(), out, options.paper else :a4, options.seed, options.dpi)
+    paper = options.paper else :a4
+    return make_hunt(file.path(), out, paper, options.hints, options.seed, options.dpi)
   }
 
   if options.paper is not none { return misused("--paper is only for --hunt") }
+  if options.hints { return misused("--hints is only for --hunt") }
   clue = options.clue else return misused("a CLUE or --hunt is needed")
   make_page(clue, options.out.path(), options.seed, options.dpi)
 }
@@ -65,7 +68,7 @@ fn make_page(argument: Str, out: Path?, seed: u64, dpi: Dpi) -> u8 {
 }
 
 // Reads standard input if `file` is none.
-fn make_hunt(file: Path?, out: Path, paper: Paper, seed: u64, dpi: Dpi) -> u8 {
+fn make_hunt(file: Path?, out: Path, paper: Paper, with_hints: Bool, seed: u64, dpi: Dpi) -> u8 {
   claim before output.save_or_print(_, _) {
     output.would_replace(out, file) returned false and hunt.parse returned _
   }
@@ -83,7 +86,7 @@ fn make_hunt(file: Path?, out: Path, paper: Paper, seed: u64, dpi: Dpi) -> u8 {
     return io.report(exit_io_failed, "stereogram: couldn't read the hunt: {e}")
   }
 
-  clues = hunt.parse(contents) catch refusal {
+  clues = hunt.parse(contents, with_hints) catch refusal {
     for problem in refusal.problems {
       Log.line("stereogram: {system.unquoted_line(problem.text())}")
     }
@@ -108,7 +111,7 @@ fn write_pdf(clues: Hunt, paper: Paper, seed: u64, dpi: Dpi, add: fn([u8]) fails
   for clue in clues {
     var sheet = Page.new(clue.text, seed, dpi) catch _ { panic("a hunt's clues can all be drawn") }
     format = sheet.format
-    document.add_sheet(format, none, (y, edit packed) => sheet.draw_row(y, edit packed), add)
+    document.add_sheet(format, clue.hint, (y, edit packed) => sheet.draw_row(y, edit packed), add)
   }
 
   document.finish(add)

@@ -203,10 +203,10 @@ test "places and comments leave no trace in the PDF" with scenarios {
   })
 }
 
-fn expect_refused(file: [u8], messages: [Str]) {
+fn expect_refused(file: [u8], messages: [Str], options: Str = "") {
   write_file("hunt.pdf", "an earlier hunt")
   stderr = messages.map(message => "stereogram: {message}\n").join("")
-  expect run_hunt(file) == CommandResult { exit_code: 1, stderr }
+  expect run_hunt(file, options) == CommandResult { exit_code: 1, stderr }
   expect read_file("hunt.pdf") == "an earlier hunt"
 }
 
@@ -311,5 +311,83 @@ test "two hunts that are saved to one name at once leave one of them whole" with
     write_file("a.txt", two_clues)
     write_file("b.txt", "Look up\n")
     check_concurrent("--hunt a.txt -o hunt.pdf --dpi 50", "--hunt b.txt -o hunt.pdf --dpi 50")
+  })
+}
+
+test "with hints, each page's entry in the key has a third line" with scenarios {
+  with_tool(() => {
+    expect run_hunt(two_clues, "--hints") == printed([
+      "1. UNDER | THE OLD | OAK (35 mm)",
+      "   Hand out at the start",
+      "   Hint: U____ T__ O__ O__",
+      "2. DIG BY | THE | GATE! (42 mm)",
+      "   Hide at: the oak by the pond",
+      "   Hint: D__ B_ T__ G___!",
+      "Treasure",
+      "   Hide at: the answer to 2",
+    ])
+  })
+}
+
+test "hints keep their punctuation, and change nothing else in the key" with scenarios {
+  with_tool(() => {
+    file = "It’s   well-hidden!\n@ the shed\n\n# the piano\nI have keys\nbut no door\n\n"
+      + "“Walk” 20 steps — (north)\n@ Zoë's den\n"
+    key: List<Str> = [
+      "1. IT'S | WELL-HIDDEN! (20 mm)",
+      "   Hand out at the start",
+      "   Hint: I_'_ W___-______!",
+      "2. I HAVE | KEYS | BUT NO | DOOR (31 mm)",
+      "   Hide at: the shed",
+      "   Hint: I H___ K___ B__ N_ D___",
+      `3. "WALK" | 20 STEPS | - | (NORTH) (31 mm)`,
+      "   Hide at: the answer to 2",
+      `   Hint: "W___" 2_ S____ - (N____)`,
+      "Treasure",
+      "   Hide at: Zoë's den",
+    ]
+
+    expect run_hunt(file) == printed(key.filter(line => not line.contains("Hint:")))
+    expect run_command("--hints --hunt hunt.txt -o hunt.pdf --paper letter --seed 7 --dpi 150")
+      == printed(key)
+  })
+}
+
+test "a full page's hint is still one line" with scenarios {
+  with_tool(() => {
+    input = "Look behind grandmother's clock, then walk 20 steps north and dig by the gate!\n"
+      + "@ the gate\n"
+    expect run_command("--hunt - -o one.pdf --hints --dpi 50", input) == printed([
+      "1. LOOK BEHIND | GRANDMOTHER'S | CLOCK, THEN | WALK 20 STEPS | NORTH AND DIG | BY THE GATE!"
+        + " (17 mm)",
+      "   Hand out at the start",
+      "   Hint: L___ B_____ G__________'_ C____, T___ W___ 2_ S____ N____ A__ D__ B_ T__ G___!",
+      "Treasure",
+      "   Hide at: the gate",
+    ])
+  })
+}
+
+test "a clue that's only initials isn't given away by its hint" with scenarios {
+  with_tool(() => {
+    expect run_hunt("4 7 1", "--hints").stdout.contains("\n   Hint: _ _ _\n")
+  })
+}
+
+test "hints without a hunt exit with 2" with scenarios {
+  with_tool(() => {
+    expect run_command("'Under the old oak' -o clue.png --hints") == CommandResult {
+      exit_code: 2,
+      stderr: "stereogram: --hints is only for --hunt (see --help)\n",
+    }
+
+    expect read_file_bytes("clue.png") is none
+  })
+}
+
+test "a clue with a blank in it is refused, with hints or without" with scenarios {
+  with_tool(() => {
+    options = each("--hints", "")
+    expect_refused("Look up\n\nFill the g_p\n", ["line 3: the font has no _ (U+005F)"], options)
   })
 }
