@@ -2,6 +2,7 @@
 """Runs the built program on hunts, and reads their PDFs as a viewer would, from the end."""
 import hashlib
 import os
+import random
 import re
 import struct
 import subprocess
@@ -182,8 +183,89 @@ def check_a_lost_key_is_reported():
     assert len(read_sheets("keyless.pdf")) == 1
 
 
+def read_font():
+    """Returns each character's paths, as lists of points."""
+    with open(os.path.join(os.path.dirname(__file__), "../src/font.stet"), encoding="utf-8") as file:
+        outlines = re.findall(r"""'\\?(.)' +=> "([\d ,]+)"\n""", file.read())
+    return {
+        character: [[(int(x), int(y)) for x, y in path.split()] for path in paths.split(",")]
+        for character, paths in outlines
+    }
+
+
+def plain_hint(words):
+    def hide(word):
+        start = re.match(r"\W*\w?", word)[0]
+        return start + re.sub(r"\w", "_", word[len(start):])
+
+    hint = " ".join(hide(word) for word in words.split())
+    return re.sub(r"\S", "_", words) if hint == words else hint
+
+
+def check_hint_is_drawn(hint, commands, paper, font):
+    """Compares every stroke with where the hint's should be, and returns its letters' height."""
+    ends, offset = [], 0
+    for word in hint.split():
+        for character in word:
+            paths = [[(0, 8), (4, 8)]] if character == "_" else font[character]
+            strokes = [stroke for path in paths for stroke in zip(path, path[1:])]
+            ends += [(offset + x, y) for stroke in strokes for x, y in stroke]
+            width = max(x for x, _ in ends)
+            offset = width + 4
+        offset = width + 9
+
+    # The pen reaches one unit past the strokes on every side.
+    unit = min(4 / 10, 254 / (width + 2))
+    top = (paper[1] - 184) / 2 - 2
+    expected = [2 * unit]
+    for x, y in ends:
+        expected += [paper[0] / 2 + (x - width / 2) * unit, top - (y + 1) * unit]
+
+    assert re.fullmatch(r"\n0 G 1 J \S+ w\n(\S+ \S+ m \S+ \S+ l\n)+S", commands), hint
+    drawn = [float(length) / POINTS_PER_MM for length in re.findall(r"\S+\.\d+", commands)]
+    assert len(drawn) == len(expected), hint
+    assert all(abs(a - b) < 0.001 for a, b in zip(drawn, expected)), hint
+
+    # Many printers can't reach the last quarter of an inch.
+    assert min(drawn[2::2]) - drawn[0] / 2 > 6.35, hint
+    return 10 * unit
+
+
+def random_clue(rng, characters):
+    """Even in the widest letters, each of its lines fits the page."""
+    lines = [
+        rng.choices(characters) + rng.choices(characters + [" "] * 10, k=rng.randint(0, 9))
+        for _ in range(rng.randint(1, 7))
+    ]
+    return "\n".join("".join(line) for line in lines)
+
+
+def check_each_sheet_gains_the_keys_hint_and_nothing_else():
+    font, rng = read_font(), random.Random(1)
+    longest = "\n".join(["." * 34] * 7)
+    clues = ["It’s well-hidden!", "4 7 1", "Quick, jump;", "\n".join(["1" * 22] * 7), longest]
+    clues += [random_clue(rng, list(font)) for _ in range(99 - len(clues))]
+    hunt = "\n\n".join(clues)
+    for name, paper in [("a4", (297, 210)), ("letter", (279.4, 215.9))]:
+        options = ["--dpi", "50", "--paper", name]
+        ended = run(["--hunt", "-", "-o", "hints.pdf", "--hints", *options], input=hunt.encode())
+        ended.check_returncode()
+        entries = re.findall(r"(?m)^\d+\. (.*) \(\d+ mm\)\n.*\n   Hint: (.*)", ended.stdout.decode())
+        hinted, bare = read_sheets("hints.pdf"), make(hunt, *options)
+        assert len(entries) == len(hinted) == len(bare) == 99
+
+        heights = []
+        for (lines, hint), (box, commands, picture), sheet in zip(entries, hinted, bare):
+            assert hint == plain_hint(lines.replace(" | ", " ")), lines
+            end = len(sheet[1])
+            assert (box, commands[:end], picture) == sheet, lines
+            heights.append(check_hint_is_drawn(hint, commands[end:], paper, font))
+        assert min(heights) < 2 and max(heights) == 4
+
+
 check_each_picture_is_the_one_that_its_clue_gives_alone()
 check_99_sheets_are_in_order_and_numbered()
 check_a_hunt_can_be_made_again()
 check_the_hunt_file_is_safe_under_any_name()
 check_a_lost_key_is_reported()
+check_each_sheet_gains_the_keys_hint_and_nothing_else()

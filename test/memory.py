@@ -39,12 +39,13 @@ def page_peak_kb(clue, dpi, out):
     return peak
 
 
-def hunt_peak_kb(pages, dpi, out):
+def hunt_peak_kb(pages, dpi, out, with_hints):
     with open("hunt.txt", "w") as hunt:
         hunt.write(f"{FULL_PAGE}\n\n" * pages)
-    peak = peak_kb(["--hunt", "hunt.txt", "--dpi", str(dpi), "-o", out])
+    hints = ["--hints"] if with_hints else []
+    peak = peak_kb(["--hunt", "hunt.txt", "--dpi", str(dpi), "-o", out, *hints])
     with open("printed") as key:
-        assert len(key.readlines()) == 2 * pages + 2
+        assert len(key.readlines()) == (3 if with_hints else 2) * pages + 2
     assert out == os.devnull or os.path.getsize(out) > pages * 18 * dpi * dpi
     return peak
 
@@ -58,6 +59,7 @@ for out in ["saved.png", "-"]:
 
 # The largest hunt is 2.6 GB, so that one isn't kept.
 for dpi, out in [(200, "saved.pdf"), (1200, os.devnull)]:
-    shortest, longest = hunt_peak_kb(1, dpi, out), hunt_peak_kb(99, dpi, out)
-    print(f"at {dpi} dpi: {shortest} KB for a hunt of 1 page, and {longest} KB for 99")
-    assert longest < shortest + 1024 and longest < 4096
+    for with_hints in [False, True]:
+        shortest, longest = (hunt_peak_kb(pages, dpi, out, with_hints) for pages in (1, 99))
+        print(f"at {dpi} dpi, {with_hints=}: {shortest} KB for 1 page, and {longest} KB for 99")
+        assert longest < shortest + 1024 and longest < 4096
