@@ -266,10 +266,32 @@ pub fn lay_out_number(number: Size) -> Lettering {
 const hint_top = page_height + 2
 const largest_hint_unit = 0.4
 
+// The pen's ink at this spot is from 2 to 6.4 mm under the picture, and between its sides. That's
+// to within a micron, for rounding. The narrowest margin, on A4, is 13 mm.
+spec fn is_in_margin(spot: Spot, radius: F64) -> Bool {
+  -0.001 <= spot.x - radius
+    and spot.x + radius <= F64(page_width) + 0.001
+    and F64(page_height) + 1.999 <= spot.y - radius
+    and spot.y + radius <= F64(page_height) + 6.401
+}
+
+spec fn are_in_margin(strokes: [PenStroke], radius: F64) -> Bool {
+  every stroke in strokes {
+    is_in_margin(stroke.from, radius) and is_in_margin(stroke.to, radius)
+  }
+}
+
 // Centres the hint on one line, which is never wider than the picture.
 pub fn lay_out_hint(hint: Str) -> Lettering {
+  claim are_in_margin(result.strokes, result.pen_radius)
+
   var glyphs = List<(Int, Glyph)>(), next_offset = 0, width = 0
   for character in hint.chars {
+    invariant 0 <= width <= next_offset
+    invariant every (offset, glyph) in glyphs {
+      0 <= offset and offset + glyph.width <= width and font.are_within(glyph.strokes, glyph.width)
+    }
+
     if character == ' ' {
       next_offset = width + word_gap
     } else {
@@ -281,10 +303,17 @@ pub fn lay_out_hint(hint: Str) -> Lettering {
   }
 
   unit = hint_unit(width)
+  pen_radius = F64(pen_width) / 2.0 * unit
   var strokes = List<PenStroke>()
   for (offset, glyph) in glyphs {
+    invariant are_in_margin(strokes, pen_radius)
+
     corner = hint_corner(offset, width, unit)
     for stroke in glyph.strokes {
+      invariant are_in_margin(strokes, pen_radius)
+
+      proof point_is_in_margin(stroke.from, offset, width)
+      proof point_is_in_margin(stroke.to, offset, width)
       strokes.push(PenStroke {
         from: on_page(stroke.from, corner, unit),
         to: on_page(stroke.to, corner, unit),
@@ -292,7 +321,7 @@ pub fn lay_out_hint(hint: Str) -> Lettering {
     }
   }
 
-  Lettering { pen_radius: F64(pen_width) / 2.0 * unit, strokes }
+  Lettering { pen_radius, strokes }
 }
 
 fn hint_unit(width: Int) -> F64 {

@@ -68,3 +68,11 @@ proof fn point_is_in_view(
 
   prove line_width <= 133, line_count <= 7
 }
+
+proof fn point_is_in_margin(point: font.Point, offset: Int, width: Int) {
+  require 0 <= offset, offset + point.x <= width, width + pen_width <= Int.max_value()
+
+  spec unit = hint_unit(width)
+  spec corner = hint_corner(offset, width, unit)
+  claim is_in_margin(on_page(point, corner, unit), F64(pen_width) / 2.0 * unit)
+}
