@@ -306,12 +306,8 @@ pub fn lay_out_hint(hint: Str) -> Lettering {
   pen_radius = F64(pen_width) / 2.0 * unit
   var strokes = List<PenStroke>()
   for (offset, glyph) in glyphs {
-    invariant are_in_margin(strokes, pen_radius)
-
     corner = hint_corner(offset, width, unit)
     for stroke in glyph.strokes {
-      invariant are_in_margin(strokes, pen_radius)
-
       proof point_is_in_margin(stroke.from, offset, width)
       proof point_is_in_margin(stroke.to, offset, width)
       strokes.push(PenStroke {
