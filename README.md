@@ -16,6 +16,7 @@ the two dots at the top become three. Then lower your gaze without refocusing.
 | `-o FILE` | Where to save the picture, or `-` for standard output. An existing file is replaced. |
 | `--hunt FILE` | Makes a PDF of the clues in this file, or in standard input for `-`. It takes the place of the clue. |
 | `--paper SIZE` | The size of a hunt's sheets, `a4` or `letter`. It's A4 by default. |
+| `--hints` | Shows how each word starts, under each of a hunt's pictures and in its key. |
 | `--seed N` | Chooses the speckles. It's 0 by default. The same clue, seed and dpi give the same file. |
 | `--dpi N` | Speckles to the inch, from 50 to 1200. It's 100 by default. Coarser ones are easier to see, and much above 200 the page may look plain grey. |
 
@@ -64,6 +65,20 @@ skipped. Spaces and tabs at the ends of a line don't count.
 
 Each entry has a sheet's number, its lines as they're drawn, and its letters' height.
 
+**For beginners,** add `--hints`. Each sheet gets a hint under its picture, which the key gives too.
+
+    tmp/stereogram --hunt hunt.txt -o hunt.pdf --hints
+
+    1. UNDER | THE OLD | OAK (35 mm)
+       Hand out at the start
+       Hint: U____ T__ O__ O__
+    …
+
+Each word keeps its first letter or digit, and all its punctuation. If that would show the whole
+clue, as for `4 7 1`, the hint is all blanks: `_ _ _`. Its letters are 4 mm tall, or just enough
+smaller to fit the picture's width. On A4, it can come within 6.6 mm of the sheet's foot, so check
+that your printer reaches that far.
+
 **Print it** on one side of the paper, at its actual size and not "fit to page". The PDF asks for
 that, but some readers ignore it, so check that a picture is 254 mm wide. Each sheet has its number
 at the top left, and otherwise the same picture that its clue gives alone. The PDF holds no clue,
@@ -77,7 +92,7 @@ If it fails, there's no key, and any old PDF is left as it was.
 | Exit code | Why |
 |-|-|
 | 1 | The file isn't UTF-8, has no clues or has over 99, or a clue is faulty: it would be refused alone, or has only a place, an empty place or two places. Every faulty clue is listed by its first line, as in `line 4: the font has no & (U+0026)`. |
-| 2 | The command line is wrong, as when `-o` is `-` or the hunt file itself. |
+| 2 | The command line is wrong, as when `-o` is `-` or the hunt file itself, or `--hints` has no `--hunt`. |
 | 3 | The hunt couldn't be read, or the PDF couldn't be saved. It's also 3 if the key couldn't be printed, but by then the new PDF has been saved. |
 
 A hunt of 99 clues takes 0.2 s and makes an 18 MB file. At 1200 dpi it takes 8 s and makes 2.6 GB,
@@ -96,7 +111,8 @@ through these, in order:
 | png_writer.stet, pdf_writer.stet | Make the row's part of the PNG, or of a hunt's PDF |
 | output.stet | Saves or prints it |
 
-src/hunt.stet reads a hunt file and makes its key. Every clue is checked before any is drawn.
+src/hunt.stet reads a hunt file and makes its key, and src/hints.stet makes its hints. Every clue is
+checked before any is drawn.
 
 Most of those steps work on 64 pixels at once (src/blocks.stet). src/sight.stet defines what's
 visible. The plain versions that the fast code is compared with are in src/plain.tests and
@@ -136,6 +152,12 @@ column as unsure. That's for a tile on the page, which is only treated as uprigh
 - The letters' height that's kept for each clue is ten times the radius of the pen that lays it out.
   Putting that height in the key is only tested.
 
+**A hint:**
+- It's the words that it was made from, with some characters turned into blanks and every space
+  kept. It's never the whole of those words. Which characters become blanks is only tested.
+- As it's laid out, all of its ink is from 2 to 6.4 mm under the picture and between the picture's
+  sides, to within a micron. Putting that on the sheet is only tested.
+
 ## What's checked at run time
 `DepthMap.new` checks that its tolerance suits each stroke, which the last proof relies on. A test
 tries that at every size of letter and every dpi. Indexes and sums that aren't proved safe are
@@ -155,6 +177,8 @@ checked too, apart from the sums in vector lanes that are written with wrapping 
 - Reading a hunt file, which is compared with a plain version, and the key's lines and places.
 - The PDF. test/hunts.py reads it back, and checks its structure, sizes and numbers, that it has no
   text, that its bytes repeat, and that each picture is the one in its clue's own PNG.
+- The rest of the hints. test/hunts.py compares each one in a key with a plain version. It checks
+  that its sheet has every stroke of it, centred and at the right size, and is otherwise unchanged.
 - That a failed save leaves the old file whole, even after part of a page or a hunt has been written.
 - That drawing doesn't panic, which is tried at every dpi.
 - The speed, and the memory. On Linux, test/memory.py checks that the largest page's peak is under
