@@ -159,8 +159,8 @@ column as unsure. That's for a tile on the page, which is only treated as uprigh
   sides, to within a micron. Putting that on the sheet is only tested.
 
 ## What's checked at run time
-`DepthMap.new` checks that its tolerance suits each stroke, which the last proof relies on. A test
-tries that at every size of letter and every dpi. Indexes and sums that aren't proved safe are
+`DepthMap.new` checks that its tolerance suits each stroke, which its estimates' proof relies on. A
+test tries that at every size of letter and every dpi. Indexes and sums that aren't proved safe are
 checked too, apart from the sums in vector lanes that are written with wrapping operators.
 
 ## What's only tested
