@@ -136,27 +136,33 @@ is put in the PNG or the PDF.
 **The layout** of any clue that's accepted:
 - All of its strokes' ink is on the paper, below the guide dots and at least 18 mm from each side.
   The pen is the size for letters that are from 16 to 70 mm tall.
-- Wrapping puts each word on exactly one line, in order.
+- Wrapping puts each word on exactly one line, in order. Finding the clue's words, and drawing all
+  their letters, are only tested.
 - Between those margins, at any dpi, both pixels of a point are on the paper, and nothing can hide
   the flat top of a letter. Its separation is at least 3 pixels less than the wall's.
 
-**The depth map's estimates.** The 32-bit estimate of a stroke's bevel in a tile never raises a pixel
-above what the same formula gives in 64-bit floats, and gives that very relief unless it marks the
-column as unsure. That's for a tile on the page, which is only treated as upright if its stroke is.
+**The letters' sloping edges.** The depth map estimates their heights quickly, in 32-bit floats. An
+estimate is never higher than the same formula gives in 64-bit floats, and is the same unless it's
+marked as unsure. Choosing the right formula for each part of a letter is only tested.
 
 **A hunt:**
 - Saving only starts once the hunt file has been accepted, and the check that `-o` isn't that file has
   passed. What those two checks accept is only tested.
-- The key is only printed after the save has succeeded. Once the command line is accepted, the exit
-  code is 0 exactly if the key was printed.
-- The letters' height that's kept for each clue is ten times the radius of the pen that lays it out.
-  Putting that height in the key is only tested.
+- The key is only printed after the save has reported success. That the whole PDF has then been saved
+  is only tested.
+- Once the command line is accepted, the exit code is 0 exactly if the key was printed.
+- The letters' height that's worked out for the key is the one that the clue's pen is sized for. What
+  the key then says is only tested.
 
 **A hint:**
-- It's the words that it was made from, with some characters turned into blanks and every space
-  kept. It's never the whole of those words. Which characters become blanks is only tested.
-- As it's laid out, all of its ink is from 2 to 6.4 mm under the picture and between the picture's
-  sides, to within a micron. Putting that on the sheet is only tested.
+- It's the words that it was made from, with every space kept and at least one character turned into
+  a blank. Which ones become blanks is only tested. A hint can still give away what matters:
+  `Code: 4 7 1` gives `C___: 4 7 1`.
+- The ink that's laid out for it is from 2 to 6.4 mm under the picture and between the picture's
+  sides, to within a micron.
+
+It's only tested that a sheet's hint comes from its own clue, is the one in the key, and is drawn
+whole, at the right size and where it was laid out.
 
 ## What's checked at run time
 `DepthMap.new` checks that its tolerance suits each stroke, which its estimates' proof relies on. A
