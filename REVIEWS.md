@@ -51,3 +51,61 @@ Each of these was seen, and could hurt a user, but is documented or could fairly
   eight runs saving to one name. No PDF was torn.
 
 Not tried: a PDF reader, a printer or real eyes, since the review had none of them.
+
+## 2027-01-07, at ea82efb
+Two small bugs, both in saving, and nothing wrong in any picture. This review looked where the last
+one didn't. That one's bug is still there.
+
+### Bug 1: a save that's reported as failed can have replaced the old PDF
+It takes a disk error at the very end of the save. Here strace supplies one, at the second sync.
+
+    echo 'Look up' > old.txt; echo 'Dig here' > new.txt
+    tmp/main --hunt old.txt -o hunt.pdf
+    strace -o /dev/null -e inject=fsync:error=EIO:when=2 tmp/main --hunt new.txt -o hunt.pdf
+
+- **The right answer:** hunt.pdf is still the old hunt, or else the message says that it was replaced,
+  as it does when the key can't be printed. README.md says "If it fails, there's no key, and any old
+  PDF is left as it was", and the key's failure is its only exception.
+- **What it did:** it printed `couldn't save the PDF: "hunt.pdf": the system reported an error` and no
+  key, and exited with 3. But hunt.pdf was the whole new hunt. A planner who trusts the message would
+  print the new sheets, and hide them by the old key.
+- ENOSPC and EDQUOT did the same, and a single clue's PNG is replaced in the same way. An error at the
+  first sync has the very same message, and leaves the old file.
+
+### Bug 2: later saves don't remove an interrupted run's hidden file
+It happens when the run began while another was saving to the same name.
+
+    for i in $(seq 99); do printf 'Clue %s\n\n' $i; done > big.txt
+    for i in 1 2; do timeout -s INT 1 tmp/main --hunt big.txt -o hunt.pdf --dpi 1200 & done; wait
+    tmp/main --hunt big.txt -o hunt.pdf > key.txt
+    ls -lA
+
+- **The right answer:** no hidden file is left. NOTES.md says "The next save to that name removes it."
+- **What it did:** it removed one of the two. The other, whose name ends in `-2.saving~`, was
+  458 MB and still there after three good saves. Ten runs that were killed together left nine.
+
+### For the owner to decide
+Each of these was seen, and could hurt a user, but follows the ticket or could fairly be wanted.
+1. **A place that runs onto a second line is drawn on the players' sheet.** `Look up`, `@ the shed,`
+   and an indented `behind the mower` draw LOOK UP BEHIND THE MOWER. Only the key shows that.
+2. **Leaving out `--hunt` replaces the hunt's PDF with a PNG.** `tmp/main hunt.txt -o hunt.pdf` takes
+   the file's name as a clue, and exits with 0 and no message.
+3. **A refused hunt empties the old key,** if it's run with `> key.txt` as README.md suggests. The old
+   PDF stays, and its key can only be made again from the clues as they were.
+
+### What was tried
+- 6,836 PNGs of random clues and seeds, read by Go's decoder and compared pixel by pixel with a
+  separate model. That shares the font and the formulas, and follows lines of sight and merges chains
+  the slow way. It checked every speckled row of 5,685 pages at 50 to 150 dpi, and hundreds of rows
+  of one page at each dpi from 50 to 1200. Nothing differed, and it agreed on 315 refusals too.
+- At each dpi, the code for AVX-512, for AVX2 and for older processors gave the same PNG, and a hunt's
+  second sheet had that picture and palette. Every offset in a 2.6 GB PDF's table was right.
+- All 52 characters at the smallest size, at 50 and 100 dpi, were recovered from the speckles alone
+  and could be read. A page in the largest letters showed nothing at a glance.
+- About 50 odd command lines, such as clues that look like options, control characters and the ends
+  of each number's range. Other locales, an empty environment, a terminal and non-blocking pipes.
+- Names of 255 bytes or that aren't UTF-8, dangling and looping links, `..` through a link, files'
+  modes, and sixty runs saving to one name. Errors in a save's writes, syncs, closes and rename, and
+  a disk with no locks.
+
+Not tried: a PDF reader, a printer, real eyes, an ARM processor, or a user who isn't root.
