@@ -21,6 +21,7 @@
 11. A hint on a sheet is the one that the key gives for that sheet, and none of it is cut off.
 12. Hints change nothing else on a sheet, and without `--hints` I get the same PDF and key as before
     there were hints.
+13. The key never goes where the PDF goes.
 
 ## Other rules
 - A line of sight that grazes a nearer point, so that both would share a pixel, is blocked.
@@ -41,8 +42,8 @@
 - A clue with several faults is reported once. A hunt of over 99 clues has its faulty ones reported
   too.
 - OUT is the hunt file if it's that file by any name or link, or if standard input comes from it.
-- For a hunt, `-o /dev/stdout` and `-o /dev/fd/1` are refused as `-o -` is, since the key would end
-  up in the PDF.
+- For a hunt, `-o /dev/stdout` and `-o /dev/fd/1` are refused as `-o -` is, even if standard output
+  is `/dev/null`. So is `-o /dev/tty` if standard output is a terminal.
 - A hint is measured by its ink, as a clue is. Its capitals' tops are 2 mm under the picture however
   small they are, and the tails of `Q`, `,` and `;` hang a tenth of their height below them.
 - A hint has no smallest size, so `--hints` never makes a clue faulty.

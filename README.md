@@ -50,7 +50,8 @@ Blank lines separate the clues, and there can be up to 99. A line that starts wi
 that its clue leads to. That's optional, and may have any characters. A line that starts with `#` is
 skipped. Spaces and tabs at the ends of a line don't count.
 
-**Make the PDF.** Once it's saved, the key is printed. Add `> key.txt` to keep that.
+**Make the PDF.** Once it's saved, the key is printed. Add `> key.txt` to keep that. The key and
+the PDF can't go to the same file or pipe, by any name or link, though both can go to `/dev/null`.
 
     tmp/stereogram --hunt hunt.txt -o hunt.pdf
 
@@ -92,7 +93,7 @@ If it fails, there's no key, and any old PDF is left as it was.
 | Exit code | Why |
 |-|-|
 | 1 | The file isn't UTF-8, has no clues or has over 99, or a clue is faulty: it would be refused alone, or has only a place, an empty place or two places. Every faulty clue is listed by its first line, as in `line 4: the font has no & (U+0026)`. |
-| 2 | The command line is wrong, as when `-o` is `-` or the hunt file itself, or `--hints` has no `--hunt`. |
+| 2 | The command line is wrong, as when `-o` is standard output or the hunt file itself, or `--hints` has no `--hunt`. |
 | 3 | The hunt couldn't be read, or the PDF couldn't be saved. It's also 3 if the key couldn't be printed, but by then the new PDF has been saved. |
 
 A hunt of 99 clues takes 0.2 s and makes an 18 MB file. At 1200 dpi it takes 8 s and makes 2.6 GB,
@@ -146,8 +147,8 @@ estimate is never higher than the same formula gives in 64-bit floats, and is th
 marked as unsure. Choosing the right formula for each part of a letter is only tested.
 
 **A hunt:**
-- Saving only starts once the hunt file has been accepted, and the check that `-o` isn't that file has
-  passed. What those two checks accept is only tested.
+- Saving only starts once the hunt file has been accepted, and the checks that `-o` is neither that
+  file nor standard output have passed. What those three checks accept is only tested.
 - The key is only printed after the save has reported success. That the whole PDF has then been saved
   is only tested.
 - Once the command line is accepted, the exit code is 0 exactly if the key was printed.
@@ -185,6 +186,8 @@ checked too, apart from the sums in vector lanes that are written with wrapping 
   text, that its bytes repeat, and that each picture is the one in its clue's own PNG.
 - The rest of the hints. test/hunts.py compares each one in a key with a plain version. It checks
   that its sheet has every stroke of it, centred and at the right size, and is otherwise unchanged.
+- That the key never goes where the PDF goes. test/streams.py tries files, pipes, sockets and
+  terminals, each under many names.
 - That a failed save leaves the old file whole, even after part of a page or a hunt has been written.
 - That drawing doesn't panic, which is tried at every dpi.
 - The speed, and the memory. On Linux, test/memory.py checks that the largest page's peak is under

@@ -35,7 +35,7 @@ fn main() -> u8 {
   if options.hunt is some(file) {
     if options.clue is not none { return misused("--hunt can't be given with a CLUE") }
     out = options.out.path() else return misused(no_room_for_key)
-    if output.is_standard_output(out) { return misused(no_room_for_key) }
+    if output.means_standard_output(out) { return misused(no_room_for_key) }
     paper = options.paper else :a4
     return make_hunt(file.path(), out, paper, options.hints, options.seed, options.dpi)
   }
@@ -73,6 +73,7 @@ fn make_hunt(file: Path?, out: Path, paper: Paper, with_hints: Bool, seed: u64, 
     output.would_replace(out, file) returned false and hunt.parse returned _
   }
 
+  claim before output.save_or_print(_, _) { output.shares_standard_output(out) returned false }
   claim before io.write_stdout(_) { output.save_or_print returned _ }
   claim (result == 0) == (io.write_stdout returned _)
 
@@ -81,6 +82,12 @@ fn make_hunt(file: Path?, out: Path, paper: Paper, with_hints: Bool, seed: u64, 
   }
 
   if is_overwritten { return misused("--out is the hunt file itself") }
+
+  is_shared = output.shares_standard_output(out) catch e {
+    return io.report(exit_io_failed, "stereogram: couldn't save the PDF: {e}")
+  }
+
+  if is_shared { return misused(no_room_for_key) }
 
   contents = io.reader_or_stdin(file).read_all() catch e {
     return io.report(exit_io_failed, "stereogram: couldn't read the hunt: {e}")

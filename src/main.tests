@@ -239,6 +239,7 @@ test "a wrong command line for a hunt exits with 2" with scenarios {
       "--hunt hunt.txt -o x ''",
       "--hunt hunt.txt -o -",
       "--hunt hunt.txt -o /dev/stdout",
+      "--hunt hunt.txt -o /proc/thread-self/fd/1",
       "--hunt hunt.txt -o x --paper a3",
       "oak -o x --paper a4",
     ] {

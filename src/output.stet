@@ -17,9 +17,17 @@ pub fn save_or_print(out: Path?, fill: fn(fn([u8]) fails io.Error) fails io.Erro
   }
 }
 
-// These are other names for `-`.
-pub fn is_standard_output(out: Path) -> Bool {
-  out.display() is "/dev/stdout" | "/dev/fd/1" | "/proc/self/fd/1"
+// These are other names for `-`, wherever that leads.
+pub fn means_standard_output(out: Path) -> Bool {
+  out.display() is "/dev/stdout" | "/dev/fd/1" | "/proc/self/fd/1" | "/proc/thread-self/fd/1"
+}
+
+// Whether what's saved to `out` would meet what's printed. Nothing meets in /dev/null.
+pub fn shares_standard_output(out: Path) -> Bool fails io.Error {
+  if io.is_same_file(out, "/dev/stdout") { return not io.is_same_file(out, "/dev/null") }
+
+  // This stands for the user's terminal, but is a file of its own.
+  Terminal.is_terminal(:output) and io.is_same_file(out, "/dev/tty")
 }
 
 // Whether `out` is the input under any name. That's standard input if `input` is none.
