@@ -230,6 +230,32 @@ test "a refused hunt has a line for each problem, and leaves the old PDF alone" 
   })
 }
 
+test "a place that runs on, or has no blank line after it, makes its clue faulty" with scenarios {
+  with_tool(() => {
+    advice = "the clue has lines both above and below its place. "
+      + "Keep the place to one line, put it first or last, and leave a blank line between clues"
+    expect_refused(
+      "Dig by the gate!\n@ the gate\n\n# the shed\nLook up\n@ the shed,\n  behind the mower\n\n"
+        + "Under the old oak\n@ the oak\n# the blank line is missing\nGo north\n",
+      ["line 5: {advice}", "line 9: {advice}"],
+    )
+  })
+}
+
+test "a place may come first or last, with comments on either side" with scenarios {
+  with_tool(() => {
+    file = "# first\n@ the shed\nLook in\n# too easy?\nthe shed\n\nLook\nup\n@ the loft\n# last\n"
+    expect run_hunt(file) == printed([
+      "1. LOOK IN | THE | SHED (36 mm)",
+      "   Hand out at the start",
+      "2. LOOK | UP (58 mm)",
+      "   Hide at: the shed",
+      "Treasure",
+      "   Hide at: the loft",
+    ])
+  })
+}
+
 test "a wrong command line for a hunt exits with 2" with scenarios {
   with_tool(() => {
     write_file("hunt.txt", two_clues)
