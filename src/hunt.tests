@@ -69,7 +69,7 @@ table Row  | text: Str {
 }
 
 // The plain version knows what each row is, and looks down from each one that starts a clue.
-test "any rows are read as the plain version reads them" (rows: List<Row>) {
+fn expect_read_plainly(rows: [Row]) {
   var clues = List<(Text, Text?)>(), faulty = List<Int>()
   for at, row in rows {
     above = rows[..at].last_where(other => other != :comment) else :blank
@@ -87,9 +87,13 @@ test "any rows are read as the plain version reads them" (rows: List<Row>) {
       false
     }
 
-    if not is_drawn or own.has(:no_place) or own.count(other => other == :place) > 1 {
-      faulty.push(at + 1)
-    }
+    // Without its comments, a clue has no place, or has one as its first row or its last.
+    said = own.filter(other => other != :comment)
+    is_placed_well = not said.has(:place)
+      or (said.count(other => other == :place) == 1
+        and (said.first() == :place or said.last() == :place))
+
+    if not is_drawn or own.has(:no_place) or not is_placed_well { faulty.push(at + 1) }
 
     clues.push((text, if own.has(:place) { "the #1 shed" } else { none }))
   }
@@ -98,6 +102,15 @@ test "any rows are read as the plain version reads them" (rows: List<Row>) {
   expect problems(file).filter_map(problem => if problem is :faulty(line, _) { line } else { none })
     == faulty
   if faulty.is_empty() and 1 <= clues.size <= 99 { expect read(file) == clues }
+}
+
+test "any rows are read as the plain version reads them" (rows: List<Row>) {
+  expect_read_plainly(rows)
+}
+
+test "so are lines, places, comments and blanks in every order, up to five rows" {
+  kinds: List<Row> = [:word, :place, :comment, :blank]
+  expect_read_plainly([each(kinds), each(kinds), each(kinds), each(kinds), each(kinds)])
 }
 
 test "the key hides each page where the clue before it leads" {
