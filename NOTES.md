@@ -39,8 +39,8 @@
 - The file doesn't hold the clue as text.
 - In a hunt file, only a line feed ends a line. A place is trimmed as a line is, and the key prints it
   unchanged.
-- A clue with several faults is reported once. A hunt of over 99 clues has its faulty ones reported
-  too.
+- A clue with several faults is reported once, and a fault in its place comes before one in its
+  words. A hunt of over 99 clues has its faulty ones reported too.
 - OUT is the hunt file if it's that file by any name or link, or if standard input comes from it.
 - For a hunt, `-o /dev/stdout` and `-o /dev/fd/1` are refused as `-o -` is, even if standard output
   is `/dev/null`. So is `-o /dev/tty` if standard output is a terminal.

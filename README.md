@@ -47,8 +47,10 @@ builds.
     @ the shed, behind the mower
 
 Blank lines separate the clues, and there can be up to 99. A line that starts with `@` names the place
-that its clue leads to. That's optional, and may have any characters. A line that starts with `#` is
-skipped. Spaces and tabs at the ends of a line don't count.
+that its clue leads to. That's optional, and may have any characters. A place is one line, and comes
+first or last in its clue. Whatever follows a place that comes first is the clue, and is drawn on the
+players' sheet. A line that starts with `#` is skipped. Spaces and tabs at the ends of a line don't
+count.
 
 **Make the PDF.** Once it's saved, the key is printed. Add `> key.txt` to keep that. The key and
 the PDF can't go to the same file or pipe, by any name or link, though both can go to `/dev/null`.
@@ -92,7 +94,7 @@ If it fails, there's no key, and any old PDF is left as it was.
 
 | Exit code | Why |
 |-|-|
-| 1 | The file isn't UTF-8, has no clues or has over 99, or a clue is faulty: it would be refused alone, or has only a place, an empty place or two places. Every faulty clue is listed by its first line, as in `line 4: the font has no & (U+0026)`. |
+| 1 | The file isn't UTF-8, has no clues or has over 99, or a clue is faulty: it would be refused alone, or has only a place, an empty place, two places, or lines both above and below its place. Every faulty clue is listed by its first line, as in `line 4: the font has no & (U+0026)`. |
 | 2 | The command line is wrong, as when `-o` is standard output or the hunt file itself, or `--hints` has no `--hunt`. |
 | 3 | The hunt couldn't be read, or the PDF couldn't be saved. It's also 3 if the key couldn't be printed, but by then the new PDF has been saved. |
 

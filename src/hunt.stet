@@ -12,7 +12,7 @@ pub type Hunt = List<Clue> where 1 <= it.size <= max_clues
 // All that's wrong with a file. Its faulty clues come first, in order.
 pub data Refusal { problems: List<Problem> }
 pub type Problem = not_utf8 | no_clues | too_many(count: Size) | faulty(first_line: Int, Fault)
-pub type Fault = only_place | empty_place | two_places | not_drawn(layout.Refusal)
+pub type Fault = only_place | empty_place | two_places | place_inside | not_drawn(layout.Refusal)
 
 Problem is Shown {
   fn text(self) -> Text {
@@ -31,13 +31,20 @@ Fault is Shown {
       :only_place => "there's a place but no clue"
       :empty_place => "the place after @ is empty"
       :two_places => "the clue has more than one place"
+      :place_inside => "the clue has lines both above and below its place. "
+        + "Keep the place to one line, put it first or last, and leave a blank line between clues"
       :not_drawn(refusal) => refusal.text()
     }
   }
 }
 
 // A clue as the file has it, before it's checked.
-type Paragraph { first_line: Int, lines: List<Str> = [], places: List<Str> = [] }
+type Paragraph {
+  first_line: Int,
+  lines: List<Str> = [],
+  places: List<Str> = [],
+  lines_above_place: Size = 0,
+}
 
 // `trim` would take form feeds too.
 const padding = ascii_set(" \t\r")
@@ -79,7 +86,10 @@ fn paragraphs(text: Str) -> List<Paragraph> {
 
     var paragraph = open.take() else Paragraph { first_line: number }
     match line.strip_prefix("@") {
-      some(place) => paragraph.places.push(place.trim_chars(padding))
+      some(place) => {
+        paragraph.places.push(place.trim_chars(padding))
+        paragraph.lines_above_place = paragraph.lines.size
+      }
       none => paragraph.lines.push(line)
     }
 
@@ -94,6 +104,7 @@ fn Paragraph.clue(self, with_hints: Bool) -> Clue fails Fault {
   if @lines.is_empty() { fail :only_place }
   if @places.size > 1 { fail :two_places }
   if @places.has("") { fail :empty_place }
+  if 0 < @lines_above_place < @lines.size { fail :place_inside }
 
   text = @lines.join("\n")
   caption = layout.caption(text) catch refusal { fail :not_drawn(refusal) }

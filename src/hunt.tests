@@ -5,8 +5,8 @@ fn problems(file: [u8]) -> List<Problem> {
   []
 }
 
-test "blank lines separate clues, and a place can be anywhere in one" {
-  expect read("a\n@ x\n\n\n@y\nb\n\nc\n@\tz z\nd\n\ne")
+test "blank lines separate clues, and a place can come first or last in one" {
+  expect read("a\n@ x\n\n\n@y\nb\n\nc\nd\n@\tz z\n\ne")
     == [("a", "x"), ("b", "y"), ("c\nd", "z z"), ("e", none)]
 }
 
@@ -36,6 +36,10 @@ test "every faulty clue is reported once, at its first line" {
     :faulty(17, :two_places),
     :faulty(21, :not_drawn(:blank)),
   ]
+}
+
+test "a place inside a clue is blamed before the line that it ran onto" {
+  expect problems("Look up\n@ the shed\n& porch") == [:faulty(1, :place_inside)]
 }
 
 test "a hunt has from 1 to 99 clues" {
@@ -147,6 +151,6 @@ test "whoever follows the clues finds each page in turn, then the treasure" (is_
 }
 
 test "a hint has the words as they're drawn, on one line, however they were typed" {
-  [clue] = parse("it’s \t 4–7\n# no\n@ the shed\n\u{c}up\rhere", true) else panic("not one clue")
+  [clue] = parse("it’s \t 4–7\n# no\n\u{c}up\rhere\n@ the shed", true) else panic("not one clue")
   expect clue.hint == "I_'_ 4-_ U_ H___"
 }
