@@ -401,6 +401,32 @@ test "a clue that's only initials isn't given away by its hint" with scenarios {
   })
 }
 
+test "a word that its hint would show whole is all blanks" with scenarios {
+  with_tool(() => {
+    file =
+      "Locker 7\n@ the lockers\n\nCode: 4 7 1\n\nI spy 4-7-1 - 7!\n\nMorse ... --- ...\n\n4 7 1\n"
+    expect run_hunt(file, "--hints") == printed([
+      "1. LOCKER | 7 (38 mm)",
+      "   Hand out at the start",
+      "   Hint: L_____ _",
+      "2. CODE: | 4 7 1 (52 mm)",
+      "   Hide at: the lockers",
+      "   Hint: C___: _ _ _",
+      "3. I SPY | 4-7-1 | - 7! (43 mm)",
+      "   Hide at: the answer to 2",
+      "   Hint: _ S__ 4-_-_ _ __",
+      "4. MORSE | ... --- | ... (43 mm)",
+      "   Hide at: the answer to 3",
+      "   Hint: M____ ___ ___ ___",
+      "5. 4 7 | 1 (67 mm)",
+      "   Hide at: the answer to 4",
+      "   Hint: _ _ _",
+      "Treasure",
+      "   Hide at: the answer to 5",
+    ])
+  })
+}
+
 test "hints without a hunt exit with 2" with scenarios {
   with_tool(() => {
     expect run_command("'Under the old oak' -o clue.png --hints") == CommandResult {
