@@ -6,6 +6,7 @@ pub fn for_clue(clue: Str) -> Text {
 
   // Something is always left for the player to find.
   claim if clue.bytes.any(byte => byte is not ' ' | '_') { result != clue }
+  claim if not clue.has('_') { shows_no_word(result.bytes, clue.bytes) }
 
   hint = keep_initials(clue)
 
@@ -17,6 +18,23 @@ pub fn for_clue(clue: Str) -> Text {
 spec fn is_hint_for(hint: [u8], clue: [u8]) -> Bool {
   hint.size == clue.size
     and every at, byte in clue { hint[at] == byte or (hint[at] == '_' and byte != ' ') }
+}
+
+// Each word differs from what the hint has in its place.
+spec fn shows_no_word(hint: [u8], clue: [u8]) -> Bool {
+  every start in 0..clue.size {
+    every end in start + 1..=clue.size {
+      if is_word(clue, start, end) {
+        any at in start..end { hint[at] != clue[at] }
+      }
+    }
+  }
+}
+
+spec fn is_word(clue: [u8], start: Int, end: Int) -> Bool {
+  (start == 0 or clue[start - 1] == ' ')
+    and (end == clue.size or clue[end] == ' ')
+    and every at in start..end { clue[at] != ' ' }
 }
 
 // A word's initial is its first letter or digit, which may come after punctuation.

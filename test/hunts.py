@@ -196,10 +196,10 @@ def read_font():
 def plain_hint(words):
     def hide(word):
         start = re.match(r"\W*\w?", word)[0]
-        return start + re.sub(r"\w", "_", word[len(start):])
+        rest, hidden = re.subn(r"\w", "_", word[len(start):])
+        return start + rest if hidden else "_" * len(word)
 
-    hint = " ".join(hide(word) for word in words.split())
-    return re.sub(r"\S", "_", words) if hint == words else hint
+    return " ".join(hide(word) for word in words.split())
 
 
 def check_hint_is_drawn(hint, commands, paper, font):
