@@ -1,9 +1,7 @@
 # Notes
 
 ## Open questions
-- What should the hint be if it would be the whole clue? That happens when no word has a second
-  letter or digit, as in `X`, `4 7 1` or `-->`. Printing it would break rule 10, so here all of such
-  a clue's characters become `_`, on the sheet and in the key: `4 7 1` gives `_ _ _`.
+None.
 
 ## Rules that must always hold
 1. Both pixels of every visible pair are the same colour.
@@ -22,6 +20,7 @@
 12. Hints change nothing else on a sheet, and without `--hints` I get the same PDF and key as before
     there were hints.
 13. The key never goes where the PDF goes.
+14. A hint never shows a whole word of its clue.
 
 ## Other rules
 - A line of sight that grazes a nearer point, so that both would share a pixel, is blocked.

@@ -77,10 +77,12 @@ Each entry has a sheet's number, its lines as they're drawn, and its letters' he
        Hint: U____ T__ O__ O__
     …
 
-Each word keeps its first letter or digit, and all its punctuation. If that would show the whole
-clue, as for `4 7 1`, the hint is all blanks: `_ _ _`. Its letters are 4 mm tall, or just enough
-smaller to fit the picture's width. On A4, it can come within 6.6 mm of the sheet's foot, so check
-that your printer reaches that far.
+Each word keeps its first letter or digit, and all its punctuation. A word that this would show whole
+is all blanks instead, so `Locker 7!` gives `L_____ __`. Initials can still make a clue easy to guess,
+so read the hints in the key before you print.
+
+A hint's letters are 4 mm tall, or just enough smaller to fit the picture's width. On A4, it can come
+within 6.6 mm of the sheet's foot, so check that your printer reaches that far.
 
 **Print it** on one side of the paper, at its actual size and not "fit to page". The PDF asks for
 that, but some readers ignore it, so check that a picture is 254 mm wide. Each sheet has its number
@@ -158,9 +160,9 @@ marked as unsure. Choosing the right formula for each part of a letter is only t
   the key then says is only tested.
 
 **A hint:**
-- It's the words that it was made from, with every space kept and at least one character turned into
-  a blank. Which ones become blanks is only tested. A hint can still give away what matters:
-  `Code: 4 7 1` gives `C___: 4 7 1`.
+- It's the words that it was made from, with every space kept and at least one character of each word
+  turned into a blank. So it never shows a whole word. Which ones become blanks is only tested, and
+  so is that a clue with a `_` of its own is refused.
 - The ink that's laid out for it is from 2 to 6.4 mm under the picture and between the picture's
   sides, to within a micron.
 

@@ -8,10 +8,8 @@ pub fn for_clue(clue: Str) -> Text {
   claim if clue.bytes.any(byte => byte is not ' ' | '_') { result != clue }
   claim if not clue.has('_') { shows_no_word(result.bytes, clue.bytes) }
 
-  hint = keep_initials(clue)
-
-  // A clue such as 4 7 1 has only initials, and its sheet mustn't give it away.
-  if hint == clue { blank_out(clue) } else { hint }
+  (word, some(rest)) = clue.cut(' ') else return for_word(clue)
+  "{for_word(word)} {for_clue(rest)}"
 }
 
 // Each character is the clue's own, or a blank in place of one that isn't a space.
@@ -37,26 +35,23 @@ spec fn is_word(clue: [u8], start: Int, end: Int) -> Bool {
     and every at in start..end { clue[at] != ' ' }
 }
 
+fn for_word(word: Str) -> Text {
+  hint = keep_initial(word)
+
+  // A word such as 7 has only its initial, and the sheet mustn't give it away.
+  if hint == word { "_".repeat(word.size) } else { hint }
+}
+
 // A word's initial is its first letter or digit, which may come after punctuation.
-fn keep_initials(clue: Str) -> Text {
+fn keep_initial(word: Str) -> Text {
   var hint = "", is_past_initial = false
-  for byte in clue.bytes {
+  for byte in word.bytes {
     if byte.is_letter() or byte.is_digit() {
       hint.push(if is_past_initial { '_' } else { byte })
       is_past_initial = true
     } else {
       hint.push(byte)
-      if byte == ' ' { is_past_initial = false }
     }
-  }
-
-  hint
-}
-
-fn blank_out(clue: Str) -> Text {
-  var hint = ""
-  for byte in clue.bytes {
-    hint.push(if byte == ' ' { ' ' } else { '_' })
   }
 
   hint

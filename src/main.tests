@@ -366,10 +366,10 @@ test "hints keep their punctuation, and change nothing else in the key" with sce
       "   Hint: I_'_ W___-______!",
       "2. I HAVE | KEYS | BUT NO | DOOR (31 mm)",
       "   Hide at: the shed",
-      "   Hint: I H___ K___ B__ N_ D___",
+      "   Hint: _ H___ K___ B__ N_ D___",
       `3. "WALK" | 20 STEPS | - | (NORTH) (31 mm)`,
       "   Hide at: the answer to 2",
-      `   Hint: "W___" 2_ S____ - (N____)`,
+      `   Hint: "W___" 2_ S____ _ (N____)`,
       "Treasure",
       "   Hide at: Zoë's den",
     ]
