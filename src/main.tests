@@ -333,6 +333,30 @@ test "a disk that fills up on any sheet leaves only the old PDF, and no key" wit
   })
 }
 
+test "a save that fails at its last sync says that the new file is there" with scenarios {
+  with_tool(() => {
+    write_file("hunt.txt", two_clues)
+    write_file("hunt.pdf", "an earlier hunt")
+    main_host().edit_disk(disk => { disk.syncs_before_failure = 1 })
+    expect run_command("--hunt hunt.txt -o hunt.pdf --dpi 50") == CommandResult {
+      exit_code: 3,
+      stderr: "stereogram: the new PDF is there, but may not be safely on the disk: "
+        + "\"hunt.pdf\": the system reported an error\n",
+    }
+
+    expect saved_pdf().ends_with("%%EOF\n")
+
+    main_host().edit_disk(disk => { disk.syncs_before_failure = 1 })
+    expect run_command("oak -o old.png --dpi 50") == CommandResult {
+      exit_code: 3,
+      stderr: "stereogram: the new picture is there, but may not be safely on the disk: "
+        + "\"old.png\": the system reported an error\n",
+    }
+
+    expect read_file_bytes("old.png")?.contains("IEND") == true
+  })
+}
+
 test "two hunts that are saved to one name at once leave one of them whole" with scenarios {
   with_tool(() => {
     write_file("a.txt", two_clues)
