@@ -3,7 +3,9 @@ import server/scenarios {
   CommandResult, check_all_or_nothing, check_concurrent, main_host, read_file, read_file_bytes,
   run_command, write_file,
 }
+import file_details
 import shlex
+import sim
 
 fn with_tool(scene: fn()) {
   scenarios.run(main, autostart: false, files: [("old.png", "an earlier page")], scene)
@@ -354,6 +356,88 @@ test "a save that fails at its last sync says that the new file is there" with s
     }
 
     expect read_file_bytes("old.png")?.contains("IEND") == true
+  })
+}
+
+table Job | arguments: Str             | noun: Str {
+  page    | "oak --dpi 50"             | "picture"
+  hunt    | "--hunt hunt.txt --dpi 50" | "PDF"
+}
+
+// Returns what the job saves when nothing fails.
+fn Job.whole_file(self) -> List<u8> {
+  write_file("hunt.txt", "Look up\n")
+  expect run_command("{@arguments} -o whole").exit_code == 0
+  read_file_bytes("whole") else panic("nothing was saved")
+}
+
+fn Job.is_said_to_be_there(self, ended: CommandResult) -> Bool {
+  ended.stderr.contains("the new {@noun} is there, but may not be safely on the disk")
+}
+
+// Saves to a name or through a link, where there's an old file or none, with the faults that `run`
+// adds. Whatever the user is then told has to be true of the file.
+fn expect_truth_is_told(run: fn(Str) -> CommandResult) {
+  job = each(Job.all)
+  whole = job.whole_file()
+  write_file("kept/other", "")
+  main_host().run_function(() => file_details.make_symlink("kept/file", "link"))
+  if each(true, false) { write_file("kept/file", "the old file") }
+
+  before = read_file_bytes("kept/file")
+  ended = run("{job.arguments} -o {each("kept/file", "link")}")
+  is_replaced = ended.exit_code == 0 or job.is_said_to_be_there(ended)
+  expect read_file_bytes("kept/file") == if is_replaced { whole } else { before }
+  if ended.exit_code != 0 {
+    expect ended.exit_code == 3 and ended.stdout == ""
+    expect ended.stderr.contains("couldn't") != is_replaced
+  }
+}
+
+const most_file_calls = 30
+
+test "whichever call the disk fails at, once or for good, the message is true" with scenarios {
+  with_tool(() => expect_truth_is_told(command => {
+    passed = each(0..=most_file_calls)
+    main_host().edit_disk(disk => { disk.failing_calls = [passed] + List.filled(each(0, 99), 0) })
+    ended = run_command(command)
+    main_host().edit_disk(disk => { disk.failing_calls = [] })
+
+    // So no call was left out.
+    if passed == most_file_calls { expect ended.exit_code == 0 }
+    ended
+  }))
+}
+
+test "so it is if a call's work is done, but it reports a failure" with scenarios {
+  with_tool(() => expect_truth_is_told(command => {
+    simulate(only: [:error, :lost_reply], () => run_command(command))
+  }))
+}
+
+test "a save that fails early doesn't take another run's file for its own" with scenarios {
+  with_tool(() => {
+    job = each(Job.all)
+    whole = job.whole_file()
+    write_file("file", "the old file")
+    operation = each(1..=most_file_calls)
+    (ended, was_in_place) = sim.pause_at_file_operation(
+      operation,
+      1m,
+      () => run_command("{job.arguments} -o file"),
+      _ => {
+        is_in_place = read_file_bytes("file") == whole
+
+        // Another seed makes another file of the same size.
+        expect run_command("{job.arguments} -o file --seed 1").exit_code == 0
+        main_host().edit_disk(disk => { disk.syncs_before_failure = 0 })
+        is_in_place
+      },
+    )
+
+    if operation == most_file_calls { expect was_in_place is none }
+    expect (ended.exit_code == 0 or job.is_said_to_be_there(ended))
+      == (was_in_place == true or read_file_bytes("file") == whole)
   })
 }
 
