@@ -1,7 +1,9 @@
 # Notes
 
 ## Open questions
-None.
+- Does rule 15 cover a file that the shell has opened, as in `-o - > clue.png` or
+  `-o /dev/fd/3 3> hunt.pdf`? Here it doesn't. The shell has already emptied that file, and it's
+  written as the rows are drawn, so a failure can leave a part in it.
 
 ## Rules that must always hold
 1. Both pixels of every visible pair are the same colour.
@@ -21,6 +23,7 @@ None.
     there were hints.
 13. The key never goes where the PDF goes.
 14. A hint never shows a whole word of its clue.
+15. If I'm told that a file couldn't be saved or written, the old one is as it was.
 
 ## Other rules
 - A line of sight that grazes a nearer point, so that both would share a pixel, is blocked.
@@ -34,7 +37,8 @@ None.
   be reprinted. In a hunt, "as it was typed" is the clue's trimmed lines, joined by line feeds.
 - Any dpi up to 1200 is drawn without a warning.
 - A run that's interrupted or killed while saving leaves the old file whole, but may leave a hidden
-  `.NAME.….saving~` file beside it. The next save to that name removes it.
+  `.NAME.….saving~` file beside it. The next save to that name removes it, unless several runs were
+  saving to that name together. Then their files may stay until they're removed by hand.
 - The file doesn't hold the clue as text.
 - In a hunt file, only a line feed ends a line. A place is trimmed as a line is, and the key prints it
   unchanged.

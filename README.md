@@ -26,7 +26,9 @@ lines of thirteen letters, but three or four words are much easier to read.
 
 The exit code is 1 if the clue is blank, is too long, isn't UTF-8 or has a character that the font
 lacks, 2 for a wrong command line, and 3 if the picture couldn't be written. If standard output is a
-pipe that closes early, it's 141.
+pipe that closes early, it's 141. After a failure, any old file is as it was, unless the disk failed
+at the very end. Then the message says that the new picture is there but may not be safely on the
+disk, or that it can't tell if it's there, and the exit code is still 3.
 
 A page of 4 million pixels takes about 5 ms, over half of which is starting the program and saving
 the file. The largest, with 100 million, takes under 0.1 s and about 1.2 MB of memory. Those times
@@ -92,13 +94,19 @@ place or comment as text, so a player can print it.
 **Hide the sheets** as the key says. Here, sheet 2 goes at the oak, sheet 3 by the gate and the
 treasure in the shed. Then hand out sheet 1.
 
-If it fails, there's no key, and any old PDF is left as it was.
+If it fails, there's no key, and any old PDF is left as it was, unless the message says otherwise.
+That can happen at the very end, once the new PDF is in place:
+- `the new PDF is there, but may not be safely on the disk` means that the disk then failed.
+- `can't tell if the new PDF is there` means that it failed, and then wouldn't say which file it has.
+- `saved the PDF, but couldn't print the key` means that only the key was lost.
+
+After any of those, don't trust your old key, and make the hunt again.
 
 | Exit code | Why |
 |-|-|
 | 1 | The file isn't UTF-8, has no clues or has over 99, or a clue is faulty: it would be refused alone, or has only a place, an empty place, two places, or lines both above and below its place. Every faulty clue is listed by its first line, as in `line 4: the font has no & (U+0026)`. |
 | 2 | The command line is wrong, as when `-o` is standard output or the hunt file itself, or `--hints` has no `--hunt`. |
-| 3 | The hunt couldn't be read, or the PDF couldn't be saved. It's also 3 if the key couldn't be printed, but by then the new PDF has been saved. |
+| 3 | The hunt couldn't be read, or the PDF couldn't be saved. It's also 3 for the three late failures above. |
 
 A hunt of 99 clues takes 0.2 s and makes an 18 MB file. At 1200 dpi it takes 8 s and makes 2.6 GB,
 which may be too much for a PDF reader. Either needs about 1.2 MB of memory.
@@ -192,7 +200,9 @@ checked too, apart from the sums in vector lanes that are written with wrapping 
   that its sheet has every stroke of it, centred and at the right size, and is otherwise unchanged.
 - That the key never goes where the PDF goes. test/streams.py tries files, pipes, sockets and
   terminals, each under many names.
-- That a failed save leaves the old file whole, even after part of a page or a hunt has been written.
+- That a failed save leaves the old file or the whole new one, even after part of a page or a hunt
+  has been written, and that its message is true of which. Each call to a simulated disk is failed in
+  turn, and test/failed_saves.py fails the real ones, where there's strace.
 - That drawing doesn't panic, which is tried at every dpi.
 - The speed, and the memory. On Linux, test/memory.py checks that the largest page's peak is under
   4 MB, and less than 1 MB above the smallest's. It checks the same of 99 pages against one.

@@ -61,7 +61,12 @@ fn make_page(argument: Str, out: Path?, seed: u64, dpi: Dpi) -> u8 {
   output.save_or_print(out, add => {
     png_writer.write(format, (y, edit packed) => sheet.draw_row(y, edit packed), add)
   }) catch e {
-    return io.report(exit_io_failed, "stereogram: couldn't write the picture: {e}")
+    return io.report(exit_io_failed, match e {
+      io.Error(cause) => "stereogram: couldn't write the picture: {cause}"
+      output.Unsynced { cause } =>
+        "stereogram: the new picture is there, but may not be safely on the disk: {cause}"
+      output.Unsure { cause } => "stereogram: can't tell if the new picture is there: {cause}"
+    })
   }
 
   0
@@ -102,7 +107,12 @@ fn make_hunt(file: Path?, out: Path, paper: Paper, with_hints: Bool, seed: u64, 
   }
 
   output.save_or_print(out, add => write_pdf(clues, paper, seed, dpi, add)) catch e {
-    return io.report(exit_io_failed, "stereogram: couldn't save the PDF: {e}")
+    return io.report(exit_io_failed, match e {
+      io.Error(cause) => "stereogram: couldn't save the PDF: {cause}"
+      output.Unsynced { cause } =>
+        "stereogram: the new PDF is there, but may not be safely on the disk: {cause}"
+      output.Unsure { cause } => "stereogram: can't tell if the new PDF is there: {cause}"
+    })
   }
 
   io.write_stdout(hunt.key(clues)) catch e {

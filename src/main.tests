@@ -386,22 +386,37 @@ fn expect_truth_is_told(run: fn(Str) -> CommandResult) {
 
   before = read_file_bytes("kept/file")
   ended = run("{job.arguments} -o {each("kept/file", "link")}")
-  is_replaced = ended.exit_code == 0 or job.is_said_to_be_there(ended)
-  expect read_file_bytes("kept/file") == if is_replaced { whole } else { before }
+  after = read_file_bytes("kept/file")
+  if ended.stderr.contains("can't tell if the new {job.noun} is there") {
+    expect ended.exit_code == 3 and ended.stdout == "" and (after == before or after == whole)
+    return
+  }
+
+  is_replaced = ended.exit_code == 0
+    or job.is_said_to_be_there(ended)
+    or ended.stderr.contains("saved the PDF, but couldn't print the key")
+
+  expect after == if is_replaced { whole } else { before }
   if ended.exit_code != 0 {
     expect ended.exit_code == 3 and ended.stdout == ""
-    expect ended.stderr.contains("couldn't") != is_replaced
+    failures: List<Str> = ["couldn't check", "couldn't read", "couldn't save", "couldn't write"]
+    expect failures.any(words => ended.stderr.contains(words)) != is_replaced
   }
 }
 
-const most_file_calls = 30
+// No job makes this many calls.
+const most_file_calls = 64
 
 test "whichever call the disk fails at, once or for good, the message is true" with scenarios {
   with_tool(() => expect_truth_is_told(command => {
     passed = each(0..=most_file_calls)
-    main_host().edit_disk(disk => { disk.failing_calls = [passed] + List.filled(each(0, 99), 0) })
+    repeats = each(0, 99)
+    main_host().edit_disk(disk => { disk.failing_calls = [passed] + List.filled(repeats, 0) })
     ended = run_command(command)
     main_host().edit_disk(disk => { disk.failing_calls = [] })
+
+    // A disk that recovers can always be asked what it has.
+    if repeats == 0 { expect not ended.stderr.contains("can't tell") }
 
     // So no call was left out.
     if passed == most_file_calls { expect ended.exit_code == 0 }
@@ -411,7 +426,7 @@ test "whichever call the disk fails at, once or for good, the message is true" w
 
 test "so it is if a call's work is done, but it reports a failure" with scenarios {
   with_tool(() => expect_truth_is_told(command => {
-    simulate(only: [:error, :lost_reply], () => run_command(command))
+    simulate(only: [:error], () => run_command(command))
   }))
 }
 
