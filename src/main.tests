@@ -100,6 +100,22 @@ test "a wrong command line exits with 2" with scenarios {
   })
 }
 
+const needs_hunt = CommandResult {
+  exit_code: 2,
+  stderr: "stereogram: a single clue makes a PNG, so an --out that ends in .pdf needs --hunt"
+    + " (see --help)\n",
+}
+
+test "forgetting --hunt doesn't replace a PDF with a picture" with scenarios {
+  with_tool(() => {
+    write_file("hunt.pdf", "an earlier hunt")
+    expect run_command("hunt.txt -o hunt.pdf") == needs_hunt
+    expect read_file_bytes("hunt.pdf") == "an earlier hunt".bytes
+    expect run_command("'Salt & pepper' -o Clue.PDF") == needs_hunt
+    expect run_command("hunt.pdf -o hunt.pdf.png") == CommandResult {}
+  })
+}
+
 test "a picture that can't be written exits with 3" with scenarios {
   with_tool(() => {
     expect run_command("oak -o nowhere/x.png") == CommandResult {
