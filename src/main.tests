@@ -116,6 +116,31 @@ test "forgetting --hunt doesn't replace a PDF with a picture" with scenarios {
   })
 }
 
+table Ending | text: Str | is_pdf: Bool {
+  lower      | ".pdf"    | true
+  upper      | ".PDF"    | true
+  mixed      | ".pDf"    | true
+  png        | ".png"    | false
+  no_dot     | "_pdf"    | false
+  longer     | ".pdfs"   | false
+  shorter    | ".pd"     | false
+  spaced     | ".pdf "   | false
+}
+
+test "a picture is saved under any name but a PDF's" (stem: [Typed; 2], endings: [Ending; 2])
+    with scenarios {
+  bytes = stem.flat_map(part => part.bytes()).filter(byte => byte is not 0 | '/')
+  name = system.decode_file_name(bytes) + endings[0].text + endings[1].text
+  with_tool(() => {
+    (clue, exit_code) = each(("oak", 0), ("&", 1))
+    ended = run_command(shlex.join([clue, "--dpi", "50", "--out={name}"]))
+    if endings[1].is_pdf { expect ended == needs_hunt } else { expect ended.exit_code == exit_code }
+
+    saved = main_host().edit_disk(disk => disk.files.count((path, _) => path != "old.png"))
+    expect saved == if ended.exit_code == 0 { 1 } else { 0 }
+  })
+}
+
 test "a picture that can't be written exits with 3" with scenarios {
   with_tool(() => {
     expect run_command("oak -o nowhere/x.png") == CommandResult {
