@@ -13,7 +13,7 @@ the two dots at the top become three. Then lower your gaze without refocusing.
 
 | Option | Meaning |
 |-|-|
-| `-o FILE` | Where to save the picture, or `-` for standard output. An existing file is replaced. |
+| `-o FILE` | Where to save the picture, or `-` for standard output. An existing file is replaced. A name that ends in `.pdf`, in capitals or not, needs `--hunt`. |
 | `--hunt FILE` | Makes a PDF of the clues in this file, or in standard input for `-`. It takes the place of the clue. |
 | `--paper SIZE` | The size of a hunt's sheets, `a4` or `letter`. It's A4 by default. |
 | `--hints` | Shows how each word starts, under each of a hunt's pictures and in its key. |

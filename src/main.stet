@@ -43,7 +43,12 @@ fn main() -> u8 {
   if options.paper is not none { return misused("--paper is only for --hunt") }
   if options.hints { return misused("--hints is only for --hunt") }
   clue = options.clue else return misused("a CLUE or --hunt is needed")
-  make_page(clue, options.out.path(), options.seed, options.dpi)
+  out = options.out.path()
+  if out is some(path) and path.display().lower_ascii().ends_with(".pdf") {
+    return misused("a single clue makes a PNG, so an --out that ends in .pdf needs --hunt")
+  }
+
+  make_page(clue, out, options.seed, options.dpi)
 }
 
 fn misused(message: LogLine) -> u8 { cli.report(cli.invalid("stereogram", message)) }
