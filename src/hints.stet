@@ -8,6 +8,7 @@ pub fn for_clue(clue: Str) -> Text {
   claim if clue.bytes.any(byte => byte is not ' ' | '_') { result != clue }
   claim if not clue.has('_') { shows_no_word(result.bytes, clue.bytes) }
 
+  // This goes no deeper than the words that fit on a page.
   (word, some(rest)) = clue.cut(' ') else return for_word(clue)
   "{for_word(word)} {for_clue(rest)}"
 }

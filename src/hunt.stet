@@ -101,6 +101,8 @@ fn paragraphs(text: Str) -> List<Paragraph> {
 }
 
 fn Paragraph.clue(self, with_hints: Bool) -> Clue fails Fault {
+  claim if succeeds { result.caption == layout.caption(result.text) }
+
   if @lines.is_empty() { fail :only_place }
   if @places.size > 1 { fail :two_places }
   if @places.has("") { fail :empty_place }
