@@ -1,45 +1,38 @@
 # Notes
 
-## Open questions
-- Does rule 15 cover a file that the shell has opened, as in `-o - > clue.png` or
-  `-o /dev/fd/3 3> hunt.pdf`? Here it doesn't. The shell has already emptied that file, and it's
-  written as the rows are drawn, so a failure can leave a part in it.
-
 ## Rules that must always hold
 1. Both pixels of every visible pair are the same colour.
 2. Adding a link never breaks an earlier one.
 3. The points left out are exactly those that a slow line-of-sight check calls hidden.
 4. Each chain gets a random colour of its own, so the clue can't be read at a glance, and my eyes
    find no shape that isn't in it.
-5. The same clue and seed always give the same picture.
+5. The same clue or hunt, with the same seed and options, always gives the same bytes.
 6. My whole clue is on the page, large enough to read, or I'm told why it can't be.
-7. A bigger page doesn't fill my memory, and a dozen pages take seconds.
+7. Neither a bigger page nor 99 of them fill my memory, and a dozen pages take seconds.
 8. Apart from its number, page N's picture in a hunt is dot for dot the one that clue N gives alone,
    with that seed and dpi, and the key's entry N says what it shows.
-9. I get the whole hunt or nothing, the same bytes each time, and 99 pages don't fill my memory.
-10. The PDF never gives the game away: it holds no clue, place or comment as text.
-11. A hint on a sheet is the one that the key gives for that sheet, and none of it is cut off.
-12. Hints change nothing else on a sheet, and without `--hints` I get the same PDF and key as before
-    there were hints.
-13. The key never goes where the PDF goes.
-14. A hint never shows a whole word of its clue.
-15. If I'm told that a file couldn't be saved or written, the old one is as it was.
+9. Nothing that the players get gives the game away. Neither a PNG nor a PDF holds a clue, place or
+   comment as text, the key never goes where the PDF goes, and a hint never shows a whole word of
+   its clue.
+10. A hint on a sheet is the one that the key gives for that sheet, none of it is cut off, and it
+    changes nothing else on the sheet.
+11. I get the whole hunt or nothing, and if I'm told that a file couldn't be saved or written, the
+    old one is as it was. This doesn't cover a file that the shell has opened, as in
+    `-o - > clue.png` or `-o /dev/fd/3 3> hunt.pdf`, where a failure may leave a part.
 
 ## Other rules
 - A line of sight that grazes a nearer point, so that both would share a pixel, is blocked.
 - A point with one of its two pixels off the paper is hidden.
 - The white strip with the guide dots isn't part of the scene, and has no pairs.
-- Letters are from 16 to 70 mm tall. A word is never split, so one that can't fit a line is refused.
+- A word is never split, so one that can't fit a line is refused.
 - Blank lines and extra spaces in a clue take no room.
 - Curly quotes and long dashes are drawn as plain ones. `…`, `„` and no-break spaces are refused.
-- The speckles depend on the clue exactly as it was typed, as well as on the seed, so two clues almost
-  never share a pattern. About one pair in four billion does, which is accepted so that old pages can
-  be reprinted. In a hunt, "as it was typed" is the clue's trimmed lines, joined by line feeds.
-- Any dpi up to 1200 is drawn without a warning.
+- The speckles depend on the clue exactly as it was typed, as well as on the seed, so only about one
+  pair of clues in four billion shares a pattern. In a hunt, "as it was typed" is the clue's trimmed
+  lines, joined by line feeds.
 - A run that's interrupted or killed while saving leaves the old file whole, but may leave a hidden
   `.NAME.….saving~` file beside it. The next save to that name removes it, unless several runs were
   saving to that name together. Then their files may stay until they're removed by hand.
-- The file doesn't hold the clue as text.
 - In a hunt file, only a line feed ends a line. A place is trimmed as a line is, and the key prints it
   unchanged.
 - A clue with several faults is reported once, and a fault in its place comes before one in its
