@@ -16,6 +16,19 @@ fn picture(arguments: Str) -> List<u8> {
   read_file_bytes("clue.png") else panic("nothing was saved")
 }
 
+const two_clues = "Under the old oak\n@ the oak by the pond\n\nDig by the gate!\n"
+
+fn run_hunt(file: [u8], options: Str = "") -> CommandResult {
+  write_file("hunt.txt", file)
+  run_command("--hunt hunt.txt -o hunt.pdf {options}")
+}
+
+fn saved_pdf() -> List<u8> { read_file_bytes("hunt.pdf") else panic("nothing was saved") }
+
+fn printed(lines: [Str]) -> CommandResult { CommandResult { stdout: lines.join("\n") + "\n" } }
+
+// Making a single clue.
+
 test "a clue becomes a PNG of the page's size" with scenarios {
   with_tool(() => {
     bytes = picture("'under the oak'")
@@ -84,108 +97,7 @@ test "whatever bytes a clue has, a refusal is true of them" (typed: List<Typed>)
   })
 }
 
-test "a wrong command line exits with 2" with scenarios {
-  with_tool(() => {
-    for arguments in [
-      "oak",
-      "-o x",
-      "oak -o x --dpi 49",
-      "oak -o x --dpi 1201",
-      "oak -o x --seed -1",
-    ] {
-      expect run_command(arguments).exit_code == 2
-    }
-
-    expect read_file("x") is none
-  })
-}
-
-const needs_hunt = CommandResult {
-  exit_code: 2,
-  stderr: "stereogram: a single clue makes a PNG, so an --out that ends in .pdf needs --hunt"
-    + " (see --help)\n",
-}
-
-test "forgetting --hunt doesn't replace a PDF with a picture" with scenarios {
-  with_tool(() => {
-    write_file("hunt.pdf", "an earlier hunt")
-    expect run_command("hunt.txt -o hunt.pdf") == needs_hunt
-    expect read_file_bytes("hunt.pdf") == "an earlier hunt".bytes
-    expect run_command("'Salt & pepper' -o Clue.PDF") == needs_hunt
-    expect run_command("hunt.pdf -o hunt.pdf.png") == CommandResult {}
-  })
-}
-
-table Ending | text: Str | is_pdf: Bool {
-  lower      | ".pdf"    | true
-  upper      | ".PDF"    | true
-  mixed      | ".pDf"    | true
-  png        | ".png"    | false
-  no_dot     | "_pdf"    | false
-  longer     | ".pdfs"   | false
-  shorter    | ".pd"     | false
-  spaced     | ".pdf "   | false
-}
-
-test "a picture is saved under any name but a PDF's" (stem: [Typed; 2], endings: [Ending; 2])
-    with scenarios {
-  bytes = stem.flat_map(part => part.bytes()).filter(byte => byte is not 0 | '/')
-  name = system.decode_file_name(bytes) + endings[0].text + endings[1].text
-  with_tool(() => {
-    (clue, exit_code) = each(("oak", 0), ("&", 1))
-    ended = run_command(shlex.join([clue, "--dpi", "50", "--out={name}"]))
-    if endings[1].is_pdf { expect ended == needs_hunt } else { expect ended.exit_code == exit_code }
-
-    saved = main_host().edit_disk(disk => disk.files.count((path, _) => path != "old.png"))
-    expect saved == if ended.exit_code == 0 { 1 } else { 0 }
-  })
-}
-
-test "a picture that can't be written exits with 3" with scenarios {
-  with_tool(() => {
-    expect run_command("oak -o nowhere/x.png") == CommandResult {
-      exit_code: 3,
-      stderr: "stereogram: couldn't write the picture: \"nowhere/x.png\": no such file or folder\n",
-    }
-  })
-}
-
-test "whatever fails, the file is the old page or the whole new one" with scenarios {
-  with_tool(() => check_all_or_nothing("oak --dpi 50 -o old.png"))
-}
-
-test "so it is if the failure comes after some of the page was written" with scenarios {
-  with_tool(() => {
-    // src/output.stet flushes at every 64 KB.
-    expect picture("oak").size > 2 * 64 * 1024
-    check_all_or_nothing("oak -o old.png")
-  })
-}
-
-test "a disk that fills up at any flush leaves only the old page" with scenarios {
-  with_tool(() => {
-    free_kb = each(32, 96, 160)
-    main_host().edit_disk(disk => { disk.free_bytes = free_kb * 1024 })
-    expect run_command("oak -o old.png") == CommandResult {
-      exit_code: 3,
-      stderr: "stereogram: couldn't write the picture: \"old.png\": the disk is full\n",
-    }
-
-    expect read_file("old.png") == "an earlier page"
-    main_host().edit_disk(disk => { expect disk.files.size == 1 })
-  })
-}
-
-const two_clues = "Under the old oak\n@ the oak by the pond\n\nDig by the gate!\n"
-
-fn run_hunt(file: [u8], options: Str = "") -> CommandResult {
-  write_file("hunt.txt", file)
-  run_command("--hunt hunt.txt -o hunt.pdf {options}")
-}
-
-fn saved_pdf() -> List<u8> { read_file_bytes("hunt.pdf") else panic("nothing was saved") }
-
-fn printed(lines: [Str]) -> CommandResult { CommandResult { stdout: lines.join("\n") + "\n" } }
+// Making a hunt.
 
 test "a hunt becomes a PDF on A4, and a key" with scenarios {
   with_tool(() => {
@@ -299,6 +211,119 @@ test "a place may come first or last, with comments on either side" with scenari
   })
 }
 
+// Adding hints.
+
+test "with hints, each page's entry in the key has a third line" with scenarios {
+  with_tool(() => {
+    expect run_hunt(two_clues, "--hints") == printed([
+      "1. UNDER | THE OLD | OAK (35 mm)",
+      "   Hand out at the start",
+      "   Hint: U____ T__ O__ O__",
+      "2. DIG BY | THE | GATE! (42 mm)",
+      "   Hide at: the oak by the pond",
+      "   Hint: D__ B_ T__ G___!",
+      "Treasure",
+      "   Hide at: the answer to 2",
+    ])
+  })
+}
+
+test "hints keep their punctuation, and change nothing else in the key" with scenarios {
+  with_tool(() => {
+    file = "It’s   well-hidden!\n@ the shed\n\n# the piano\nI have keys\nbut no door\n\n"
+      + "“Walk” 20 steps — (north)\n@ Zoë's den\n"
+    key: List<Str> = [
+      "1. IT'S | WELL-HIDDEN! (20 mm)",
+      "   Hand out at the start",
+      "   Hint: I_'_ W___-______!",
+      "2. I HAVE | KEYS | BUT NO | DOOR (31 mm)",
+      "   Hide at: the shed",
+      "   Hint: _ H___ K___ B__ N_ D___",
+      `3. "WALK" | 20 STEPS | - | (NORTH) (31 mm)`,
+      "   Hide at: the answer to 2",
+      `   Hint: "W___" 2_ S____ _ (N____)`,
+      "Treasure",
+      "   Hide at: Zoë's den",
+    ]
+
+    expect run_hunt(file) == printed(key.filter(line => not line.contains("Hint:")))
+    expect run_command("--hints --hunt hunt.txt -o hunt.pdf --paper letter --seed 7 --dpi 150")
+      == printed(key)
+  })
+}
+
+test "a full page's hint is still one line" with scenarios {
+  with_tool(() => {
+    input = "Look behind grandmother's clock, then walk 20 steps north and dig by the gate!\n"
+      + "@ the gate\n"
+    expect run_command("--hunt - -o one.pdf --hints --dpi 50", input) == printed([
+      "1. LOOK BEHIND | GRANDMOTHER'S | CLOCK, THEN | WALK 20 STEPS | NORTH AND DIG | BY THE GATE!"
+        + " (17 mm)",
+      "   Hand out at the start",
+      "   Hint: L___ B_____ G__________'_ C____, T___ W___ 2_ S____ N____ A__ D__ B_ T__ G___!",
+      "Treasure",
+      "   Hide at: the gate",
+    ])
+  })
+}
+
+test "a clue that's only initials isn't given away by its hint" with scenarios {
+  with_tool(() => {
+    expect run_hunt("4 7 1", "--hints").stdout.contains("\n   Hint: _ _ _\n")
+  })
+}
+
+test "a word that its hint would show whole is all blanks" with scenarios {
+  with_tool(() => {
+    file =
+      "Locker 7\n@ the lockers\n\nCode: 4 7 1\n\nI spy 4-7-1 - 7!\n\nMorse ... --- ...\n\n4 7 1\n"
+    expect run_hunt(file, "--hints") == printed([
+      "1. LOCKER | 7 (38 mm)",
+      "   Hand out at the start",
+      "   Hint: L_____ _",
+      "2. CODE: | 4 7 1 (52 mm)",
+      "   Hide at: the lockers",
+      "   Hint: C___: _ _ _",
+      "3. I SPY | 4-7-1 | - 7! (43 mm)",
+      "   Hide at: the answer to 2",
+      "   Hint: _ S__ 4-_-_ _ __",
+      "4. MORSE | ... --- | ... (43 mm)",
+      "   Hide at: the answer to 3",
+      "   Hint: M____ ___ ___ ___",
+      "5. 4 7 | 1 (67 mm)",
+      "   Hide at: the answer to 4",
+      "   Hint: _ _ _",
+      "Treasure",
+      "   Hide at: the answer to 5",
+    ])
+  })
+}
+
+test "a clue with a blank in it is refused, with hints or without" with scenarios {
+  with_tool(() => {
+    options = each("--hints", "")
+    expect_refused("Look up\n\nFill the g_p\n", ["line 3: the font has no _ (U+005F)"], options)
+  })
+}
+
+// Wrong command lines.
+
+test "a wrong command line exits with 2" with scenarios {
+  with_tool(() => {
+    for arguments in [
+      "oak",
+      "-o x",
+      "oak -o x --dpi 49",
+      "oak -o x --dpi 1201",
+      "oak -o x --seed -1",
+    ] {
+      expect run_command(arguments).exit_code == 2
+    }
+
+    expect read_file("x") is none
+  })
+}
+
 test "a wrong command line for a hunt exits with 2" with scenarios {
   with_tool(() => {
     write_file("hunt.txt", two_clues)
@@ -320,6 +345,99 @@ test "a wrong command line for a hunt exits with 2" with scenarios {
   })
 }
 
+test "hints without a hunt exit with 2" with scenarios {
+  with_tool(() => {
+    expect run_command("'Under the old oak' -o clue.png --hints") == CommandResult {
+      exit_code: 2,
+      stderr: "stereogram: --hints is only for --hunt (see --help)\n",
+    }
+
+    expect read_file_bytes("clue.png") is none
+  })
+}
+
+test "the hunt file is never replaced by its PDF" with scenarios {
+  with_tool(() => {
+    write_file("hunt.txt", "Look up\n")
+    for out in ["hunt.txt", "./hunt.txt"] {
+      expect run_command("--hunt hunt.txt -o {out}") == CommandResult {
+        exit_code: 2,
+        stderr: "stereogram: --out is the hunt file itself (see --help)\n",
+      }
+    }
+
+    expect read_file("hunt.txt") == "Look up\n"
+  })
+}
+
+const needs_hunt = CommandResult {
+  exit_code: 2,
+  stderr: "stereogram: a single clue makes a PNG, so an --out that ends in .pdf needs --hunt"
+    + " (see --help)\n",
+}
+
+test "forgetting --hunt doesn't replace a PDF with a picture" with scenarios {
+  with_tool(() => {
+    write_file("hunt.pdf", "an earlier hunt")
+    expect run_command("hunt.txt -o hunt.pdf") == needs_hunt
+    expect read_file_bytes("hunt.pdf") == "an earlier hunt".bytes
+    expect run_command("'Salt & pepper' -o Clue.PDF") == needs_hunt
+    expect run_command("hunt.pdf -o hunt.pdf.png") == CommandResult {}
+  })
+}
+
+table Ending | text: Str | is_pdf: Bool {
+  lower      | ".pdf"    | true
+  upper      | ".PDF"    | true
+  mixed      | ".pDf"    | true
+  png        | ".png"    | false
+  no_dot     | "_pdf"    | false
+  longer     | ".pdfs"   | false
+  shorter    | ".pd"     | false
+  spaced     | ".pdf "   | false
+}
+
+test "a picture is saved under any name but a PDF's" (stem: [Typed; 2], endings: [Ending; 2])
+    with scenarios {
+  bytes = stem.flat_map(part => part.bytes()).filter(byte => byte is not 0 | '/')
+  name = system.decode_file_name(bytes) + endings[0].text + endings[1].text
+  with_tool(() => {
+    (clue, exit_code) = each(("oak", 0), ("&", 1))
+    ended = run_command(shlex.join([clue, "--dpi", "50", "--out={name}"]))
+    if endings[1].is_pdf { expect ended == needs_hunt } else { expect ended.exit_code == exit_code }
+
+    saved = main_host().edit_disk(disk => disk.files.count((path, _) => path != "old.png"))
+    expect saved == if ended.exit_code == 0 { 1 } else { 0 }
+  })
+}
+
+// Failures to read or save.
+
+table Job | arguments: Str             | noun: Str {
+  page    | "oak --dpi 50"             | "picture"
+  hunt    | "--hunt hunt.txt --dpi 50" | "PDF"
+}
+
+// Returns what the job saves when nothing fails.
+fn Job.whole_file(self) -> List<u8> {
+  write_file("hunt.txt", "Look up\n")
+  expect run_command("{@arguments} -o whole").exit_code == 0
+  read_file_bytes("whole") else panic("nothing was saved")
+}
+
+fn Job.is_said_to_be_there(self, ended: CommandResult) -> Bool {
+  ended.stderr.contains("the new {@noun} is there, but may not be safely on the disk")
+}
+
+test "a picture that can't be written exits with 3" with scenarios {
+  with_tool(() => {
+    expect run_command("oak -o nowhere/x.png") == CommandResult {
+      exit_code: 3,
+      stderr: "stereogram: couldn't write the picture: \"nowhere/x.png\": no such file or folder\n",
+    }
+  })
+}
+
 test "a hunt that can't be read or saved exits with 3, and has no key" with scenarios {
   with_tool(() => {
     expect run_command("--hunt hunt.txt -o old.png") == CommandResult {
@@ -337,17 +455,29 @@ test "a hunt that can't be read or saved exits with 3, and has no key" with scen
   })
 }
 
-test "the hunt file is never replaced by its PDF" with scenarios {
+test "whatever fails, the file is the old page or the whole new one" with scenarios {
+  with_tool(() => check_all_or_nothing("oak --dpi 50 -o old.png"))
+}
+
+test "so it is if the failure comes after some of the page was written" with scenarios {
   with_tool(() => {
-    write_file("hunt.txt", "Look up\n")
-    for out in ["hunt.txt", "./hunt.txt"] {
-      expect run_command("--hunt hunt.txt -o {out}") == CommandResult {
-        exit_code: 2,
-        stderr: "stereogram: --out is the hunt file itself (see --help)\n",
-      }
+    // src/output.stet flushes at every 64 KB.
+    expect picture("oak").size > 2 * 64 * 1024
+    check_all_or_nothing("oak -o old.png")
+  })
+}
+
+test "a disk that fills up at any flush leaves only the old page" with scenarios {
+  with_tool(() => {
+    free_kb = each(32, 96, 160)
+    main_host().edit_disk(disk => { disk.free_bytes = free_kb * 1024 })
+    expect run_command("oak -o old.png") == CommandResult {
+      exit_code: 3,
+      stderr: "stereogram: couldn't write the picture: \"old.png\": the disk is full\n",
     }
 
-    expect read_file("hunt.txt") == "Look up\n"
+    expect read_file("old.png") == "an earlier page"
+    main_host().edit_disk(disk => { expect disk.files.size == 1 })
   })
 }
 
@@ -398,22 +528,6 @@ test "a save that fails at its last sync says that the new file is there" with s
 
     expect read_file_bytes("old.png")?.contains("IEND") == true
   })
-}
-
-table Job | arguments: Str             | noun: Str {
-  page    | "oak --dpi 50"             | "picture"
-  hunt    | "--hunt hunt.txt --dpi 50" | "PDF"
-}
-
-// Returns what the job saves when nothing fails.
-fn Job.whole_file(self) -> List<u8> {
-  write_file("hunt.txt", "Look up\n")
-  expect run_command("{@arguments} -o whole").exit_code == 0
-  read_file_bytes("whole") else panic("nothing was saved")
-}
-
-fn Job.is_said_to_be_there(self, ended: CommandResult) -> Bool {
-  ended.stderr.contains("the new {@noun} is there, but may not be safely on the disk")
 }
 
 // Saves to a name or through a link, where there's an old file or none, with the faults that `run`
@@ -502,109 +616,5 @@ test "two hunts that are saved to one name at once leave one of them whole" with
     write_file("a.txt", two_clues)
     write_file("b.txt", "Look up\n")
     check_concurrent("--hunt a.txt -o hunt.pdf --dpi 50", "--hunt b.txt -o hunt.pdf --dpi 50")
-  })
-}
-
-test "with hints, each page's entry in the key has a third line" with scenarios {
-  with_tool(() => {
-    expect run_hunt(two_clues, "--hints") == printed([
-      "1. UNDER | THE OLD | OAK (35 mm)",
-      "   Hand out at the start",
-      "   Hint: U____ T__ O__ O__",
-      "2. DIG BY | THE | GATE! (42 mm)",
-      "   Hide at: the oak by the pond",
-      "   Hint: D__ B_ T__ G___!",
-      "Treasure",
-      "   Hide at: the answer to 2",
-    ])
-  })
-}
-
-test "hints keep their punctuation, and change nothing else in the key" with scenarios {
-  with_tool(() => {
-    file = "It’s   well-hidden!\n@ the shed\n\n# the piano\nI have keys\nbut no door\n\n"
-      + "“Walk” 20 steps — (north)\n@ Zoë's den\n"
-    key: List<Str> = [
-      "1. IT'S | WELL-HIDDEN! (20 mm)",
-      "   Hand out at the start",
-      "   Hint: I_'_ W___-______!",
-      "2. I HAVE | KEYS | BUT NO | DOOR (31 mm)",
-      "   Hide at: the shed",
-      "   Hint: _ H___ K___ B__ N_ D___",
-      `3. "WALK" | 20 STEPS | - | (NORTH) (31 mm)`,
-      "   Hide at: the answer to 2",
-      `   Hint: "W___" 2_ S____ _ (N____)`,
-      "Treasure",
-      "   Hide at: Zoë's den",
-    ]
-
-    expect run_hunt(file) == printed(key.filter(line => not line.contains("Hint:")))
-    expect run_command("--hints --hunt hunt.txt -o hunt.pdf --paper letter --seed 7 --dpi 150")
-      == printed(key)
-  })
-}
-
-test "a full page's hint is still one line" with scenarios {
-  with_tool(() => {
-    input = "Look behind grandmother's clock, then walk 20 steps north and dig by the gate!\n"
-      + "@ the gate\n"
-    expect run_command("--hunt - -o one.pdf --hints --dpi 50", input) == printed([
-      "1. LOOK BEHIND | GRANDMOTHER'S | CLOCK, THEN | WALK 20 STEPS | NORTH AND DIG | BY THE GATE!"
-        + " (17 mm)",
-      "   Hand out at the start",
-      "   Hint: L___ B_____ G__________'_ C____, T___ W___ 2_ S____ N____ A__ D__ B_ T__ G___!",
-      "Treasure",
-      "   Hide at: the gate",
-    ])
-  })
-}
-
-test "a clue that's only initials isn't given away by its hint" with scenarios {
-  with_tool(() => {
-    expect run_hunt("4 7 1", "--hints").stdout.contains("\n   Hint: _ _ _\n")
-  })
-}
-
-test "a word that its hint would show whole is all blanks" with scenarios {
-  with_tool(() => {
-    file =
-      "Locker 7\n@ the lockers\n\nCode: 4 7 1\n\nI spy 4-7-1 - 7!\n\nMorse ... --- ...\n\n4 7 1\n"
-    expect run_hunt(file, "--hints") == printed([
-      "1. LOCKER | 7 (38 mm)",
-      "   Hand out at the start",
-      "   Hint: L_____ _",
-      "2. CODE: | 4 7 1 (52 mm)",
-      "   Hide at: the lockers",
-      "   Hint: C___: _ _ _",
-      "3. I SPY | 4-7-1 | - 7! (43 mm)",
-      "   Hide at: the answer to 2",
-      "   Hint: _ S__ 4-_-_ _ __",
-      "4. MORSE | ... --- | ... (43 mm)",
-      "   Hide at: the answer to 3",
-      "   Hint: M____ ___ ___ ___",
-      "5. 4 7 | 1 (67 mm)",
-      "   Hide at: the answer to 4",
-      "   Hint: _ _ _",
-      "Treasure",
-      "   Hide at: the answer to 5",
-    ])
-  })
-}
-
-test "hints without a hunt exit with 2" with scenarios {
-  with_tool(() => {
-    expect run_command("'Under the old oak' -o clue.png --hints") == CommandResult {
-      exit_code: 2,
-      stderr: "stereogram: --hints is only for --hunt (see --help)\n",
-    }
-
-    expect read_file_bytes("clue.png") is none
-  })
-}
-
-test "a clue with a blank in it is refused, with hints or without" with scenarios {
-  with_tool(() => {
-    options = each("--hints", "")
-    expect_refused("Look up\n\nFill the g_p\n", ["line 3: the font has no _ (U+005F)"], options)
   })
 }
