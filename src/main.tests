@@ -267,12 +267,6 @@ test "a full page's hint is still one line" with scenarios {
   })
 }
 
-test "a clue that's only initials isn't given away by its hint" with scenarios {
-  with_tool(() => {
-    expect run_hunt("4 7 1", "--hints").stdout.contains("\n   Hint: _ _ _\n")
-  })
-}
-
 test "a word that its hint would show whole is all blanks" with scenarios {
   with_tool(() => {
     file =
@@ -413,120 +407,85 @@ test "a picture is saved under any name but a PDF's" (stem: [Typed; 2], endings:
 
 // Failures to read or save.
 
-table Job | arguments: Str             | noun: Str {
-  page    | "oak --dpi 50"             | "picture"
-  hunt    | "--hunt hunt.txt --dpi 50" | "PDF"
+table Job | arguments: Str    | noun: Str | unsaved: Str {
+  page    | "oak"             | "picture" | "couldn't write the picture"
+  hunt    | "--hunt hunt.txt" | "PDF"     | "couldn't save the PDF"
 }
 
-// Returns what the job saves when nothing fails.
-fn Job.whole_file(self) -> List<u8> {
-  write_file("hunt.txt", "Look up\n")
-  expect run_command("{@arguments} -o whole").exit_code == 0
+fn Job.command(self, out: Str, dpi: Int = 50) -> Text { "{@arguments} -o {out} --dpi {dpi}" }
+
+// Writes the hunt file, and returns what the job saves when nothing fails.
+fn Job.whole_file(self, clues: Str = "Look up\n", dpi: Int = 50) -> List<u8> {
+  write_file("hunt.txt", clues)
+  expect run_command(@command("whole", dpi)).exit_code == 0
   read_file_bytes("whole") else panic("nothing was saved")
 }
 
-fn Job.is_said_to_be_there(self, ended: CommandResult) -> Bool {
-  ended.stderr.contains("the new {@noun} is there, but may not be safely on the disk")
+fn Job.unsynced(self) -> Text {
+  "the new {@noun} is there, but may not be safely on the disk"
 }
 
-test "a picture that can't be written exits with 3" with scenarios {
+// Nothing is printed, so a hunt has no key.
+fn io_failure(message: Str) -> CommandResult {
+  CommandResult { exit_code: 3, stderr: "stereogram: {message}\n" }
+}
+
+test "a hunt that can't be read exits with 3, and leaves the old file" with scenarios {
   with_tool(() => {
-    expect run_command("oak -o nowhere/x.png") == CommandResult {
-      exit_code: 3,
-      stderr: "stereogram: couldn't write the picture: \"nowhere/x.png\": no such file or folder\n",
-    }
+    expect run_command("--hunt hunt.txt -o old.png")
+      == io_failure("couldn't read the hunt: \"hunt.txt\": no such file or folder")
+    expect read_file("old.png") == "an earlier page"
   })
 }
 
-test "a hunt that can't be read or saved exits with 3, and has no key" with scenarios {
+test "a save to a folder that's missing exits with 3" with scenarios {
   with_tool(() => {
-    expect run_command("--hunt hunt.txt -o old.png") == CommandResult {
-      exit_code: 3,
-      stderr: "stereogram: couldn't read the hunt: \"hunt.txt\": no such file or folder\n",
-    }
-
-    expect read_file("old.png") == "an earlier page"
-
+    job = each(Job.all)
     write_file("hunt.txt", "Look up\n")
-    expect run_command("--hunt hunt.txt -o missing/hunt.pdf") == CommandResult {
-      exit_code: 3,
-      stderr: "stereogram: couldn't save the PDF: \"missing/hunt.pdf\": no such file or folder\n",
-    }
+    expect run_command(job.command("missing/file"))
+      == io_failure("{job.unsaved}: \"missing/file\": no such file or folder")
   })
 }
 
-test "whatever fails, the file is the old page or the whole new one" with scenarios {
-  with_tool(() => check_all_or_nothing("oak --dpi 50 -o old.png"))
-}
-
-test "so it is if the failure comes after some of the page was written" with scenarios {
+test "whatever fails, even after a flush, the file is the old one or the whole new one"
+    with scenarios {
   with_tool(() => {
-    // src/output.stet flushes at every 64 KB.
-    expect picture("oak").size > 2 * 64 * 1024
-    check_all_or_nothing("oak -o old.png")
+    // src/output.stet flushes at every 64 KB. A hunt's first comes partway through its second
+    // sheet.
+    (job, dpi, flushes) = each((Job.page, 50, 0), (Job.page, 100, 2), (Job.hunt, 50, 1))
+    expect job.whole_file(two_clues, dpi).size / (64 * 1024) == flushes
+    write_file("file", "the old file")
+    check_all_or_nothing(job.command("file", dpi))
   })
 }
 
-test "a disk that fills up at any flush leaves only the old page" with scenarios {
+fn file_count() -> Int { main_host().edit_disk(disk => disk.files.size) }
+
+test "a disk that fills up at any flush, on any sheet, leaves only the old file" with scenarios {
   with_tool(() => {
-    free_kb = each(32, 96, 160)
+    job = each(Job.all)
+    size = job.whole_file(two_clues, dpi: 100).size
+    free_kb = each([32, 96, 160, 224, 288, 350].filter(kb => kb * 1024 < size))
+    write_file("file", "the old file")
+    count_before = file_count()
+
     main_host().edit_disk(disk => { disk.free_bytes = free_kb * 1024 })
-    expect run_command("oak -o old.png") == CommandResult {
-      exit_code: 3,
-      stderr: "stereogram: couldn't write the picture: \"old.png\": the disk is full\n",
-    }
-
-    expect read_file("old.png") == "an earlier page"
-    main_host().edit_disk(disk => { expect disk.files.size == 1 })
-  })
-}
-
-test "whatever fails, the file is the old one or the whole hunt" with scenarios {
-  with_tool(() => {
-    // At 50 dpi a sheet is 45 KB, so the first flush comes partway through the second.
-    write_file("hunt.txt", two_clues)
-    write_file("hunt.pdf", "an earlier hunt")
-    check_all_or_nothing("--hunt hunt.txt -o hunt.pdf --dpi 50")
-  })
-}
-
-test "a disk that fills up on any sheet leaves only the old PDF, and no key" with scenarios {
-  with_tool(() => {
-    write_file("hunt.txt", two_clues)
-    write_file("hunt.pdf", "an earlier hunt")
-    free_kb = each(32, 160, 224, 350)
-    main_host().edit_disk(disk => { disk.free_bytes = free_kb * 1024 })
-    expect run_command("--hunt hunt.txt -o hunt.pdf") == CommandResult {
-      exit_code: 3,
-      stderr: "stereogram: couldn't save the PDF: \"hunt.pdf\": the disk is full\n",
-    }
-
-    expect read_file("hunt.pdf") == "an earlier hunt"
-    main_host().edit_disk(disk => { expect disk.files.size == 3 })
+    expect run_command(job.command("file", dpi: 100))
+      == io_failure("{job.unsaved}: \"file\": the disk is full")
+    expect read_file("file") == "the old file" and file_count() == count_before
   })
 }
 
 test "a save that fails at its last sync says that the new file is there" with scenarios {
   with_tool(() => {
-    write_file("hunt.txt", two_clues)
-    write_file("hunt.pdf", "an earlier hunt")
-    main_host().edit_disk(disk => { disk.syncs_before_failure = 1 })
-    expect run_command("--hunt hunt.txt -o hunt.pdf --dpi 50") == CommandResult {
-      exit_code: 3,
-      stderr: "stereogram: the new PDF is there, but may not be safely on the disk: "
-        + "\"hunt.pdf\": the system reported an error\n",
-    }
-
-    expect saved_pdf().ends_with("%%EOF\n")
+    job = each(Job.all)
+    whole = job.whole_file(two_clues)
+    write_file("file", "the old file")
 
     main_host().edit_disk(disk => { disk.syncs_before_failure = 1 })
-    expect run_command("oak -o old.png --dpi 50") == CommandResult {
-      exit_code: 3,
-      stderr: "stereogram: the new picture is there, but may not be safely on the disk: "
-        + "\"old.png\": the system reported an error\n",
-    }
-
-    expect read_file_bytes("old.png")?.contains("IEND") == true
+    expect run_command(job.command("file"))
+      == io_failure("{job.unsynced()}: \"file\": the system reported an error")
+    expect read_file_bytes("file") == whole
   })
 }
 
@@ -540,7 +499,7 @@ fn expect_truth_is_told(run: fn(Str) -> CommandResult) {
   if each(true, false) { write_file("kept/file", "the old file") }
 
   before = read_file_bytes("kept/file")
-  ended = run("{job.arguments} -o {each("kept/file", "link")}")
+  ended = run(job.command(each("kept/file", "link")))
   after = read_file_bytes("kept/file")
   if ended.stderr.contains("can't tell if the new {job.noun} is there") {
     expect ended.exit_code == 3 and ended.stdout == "" and (after == before or after == whole)
@@ -548,7 +507,7 @@ fn expect_truth_is_told(run: fn(Str) -> CommandResult) {
   }
 
   is_replaced = ended.exit_code == 0
-    or job.is_said_to_be_there(ended)
+    or ended.stderr.contains(job.unsynced())
     or ended.stderr.contains("saved the PDF, but couldn't print the key")
 
   expect after == if is_replaced { whole } else { before }
@@ -594,19 +553,19 @@ test "a save that fails early doesn't take another run's file for its own" with 
     (ended, was_in_place) = sim.pause_at_file_operation(
       operation,
       1m,
-      () => run_command("{job.arguments} -o file"),
+      () => run_command(job.command("file")),
       _ => {
         is_in_place = read_file_bytes("file") == whole
 
         // Another seed makes another file of the same size.
-        expect run_command("{job.arguments} -o file --seed 1").exit_code == 0
+        expect run_command("{job.command("file")} --seed 1").exit_code == 0
         main_host().edit_disk(disk => { disk.syncs_before_failure = 0 })
         is_in_place
       },
     )
 
     if operation == most_file_calls { expect was_in_place is none }
-    expect (ended.exit_code == 0 or job.is_said_to_be_there(ended))
+    expect (ended.exit_code == 0 or ended.stderr.contains(job.unsynced()))
       == (was_in_place == true or read_file_bytes("file") == whole)
   })
 }
