@@ -112,7 +112,7 @@ test "any rows are read as the plain version reads them" (rows: List<Row>) {
   expect_read_plainly(rows)
 }
 
-test "so are lines, places, comments and blanks in every order, up to five rows" {
+test "every order of five lines, places, comments and blanks is read as in the plain version" {
   kinds: List<Row> = [:word, :place, :comment, :blank]
   expect_read_plainly([each(kinds), each(kinds), each(kinds), each(kinds), each(kinds)])
 }

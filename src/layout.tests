@@ -47,7 +47,7 @@ test "every stroke of an accepted clue is drawn, where both eyes can see it" (pi
 }
 
 // Any printable character that the font has, with enough spaces and breaks that most clues fit.
-test "so is every stroke of any other characters" (codes: List<u8>) {
+test "every stroke of any printable characters is drawn in view" (codes: List<u8>) {
   var clue = ""
   for code in codes {
     character = Char(u8(' ' + code % 95))
@@ -60,7 +60,7 @@ test "so is every stroke of any other characters" (codes: List<u8>) {
   expect_in_view(clue)
 }
 
-test "so are the tails on the last of each number of lines" {
+test "the tails on the last of each number of lines are in view" {
   clue = "Q,\n".repeat(each(1..8))
   expect lay_out(clue) succeeds
   expect_in_view(clue)

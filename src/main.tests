@@ -538,7 +538,7 @@ test "whichever call the disk fails at, once or for good, the message is true" w
   }))
 }
 
-test "so it is if a call's work is done, but it reports a failure" with scenarios {
+test "if a call does its work but reports a failure, the message is true" with scenarios {
   with_tool(() => expect_truth_is_told(command => {
     simulate(only: [:error], () => run_command(command))
   }))

@@ -66,7 +66,7 @@ test "any row has its pairs and otherwise its noise, to the end" (seed: u64) {
   expect_rules(clues[rng.below(clues.size)], seed, dpi, ys)
 }
 
-test "so do the rows of the finest pages" {
+test "the finest pages' rows have their pairs and otherwise their noise" {
   // The wall's separations are 1171, 1174 and 1488, and the letters' lifts are 62, 61 and 78.
   dpi = each(944, 947, 1200)
   ys = [geometry.pixels(98, dpi), geometry.pixels(geometry.page_height, dpi) - 1]

@@ -74,6 +74,6 @@ test "the checksum of any rows is the plain one" (rows: List<List<u8>>) {
   expect_plain_checksum(rows)
 }
 
-test "so is that of long rows of the largest byte" {
+test "the checksum of long rows of the largest byte is the plain one" {
   expect_plain_checksum(List.filled(8, List.filled(each(64, 750, 16383, 16384), u8(255))))
 }
