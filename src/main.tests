@@ -179,6 +179,11 @@ test "a refused hunt has a line for each problem, and leaves the old PDF alone" 
       "line 6: the font has no \\x0b (U+000B)",
     ])
 
+    expect_refused("Look up\n\n@ the loft\n\nDig here\n@\n", [
+      "line 3: there's a place but no clue",
+      "line 5: the place after @ is empty",
+    ])
+
     expect_refused("Go\n\n".repeat(100), ["the hunt has 100 clues, and can't have over 99"])
     expect_refused("# nothing yet\n", ["the hunt has no clues"])
     expect_refused(['i', 't', 0x92, 's'], ["the hunt isn't UTF-8 text"])
@@ -249,6 +254,27 @@ test "hints keep their punctuation, and change nothing else in the key" with sce
     expect run_hunt(file) == printed(key.filter(line => not line.contains("Hint:")))
     expect run_command("--hints --hunt hunt.txt -o hunt.pdf --paper letter --seed 7 --dpi 150")
       == printed(key)
+  })
+}
+
+test "the longest word, the most lines and the largest seed make a hunt with hints" with scenarios {
+  with_tool(() => {
+    file = "hippopotamus....\n@ the zoo\n\n@ @home, #2\na\nb\nc\nd\ne\nf\ng\n\n(up) <left> 1+1=2\n"
+    expect run_hunt(file, "--hints --seed 18446744073709551615 --dpi 51") == printed([
+      "1. HIPPOPOTAMUS.... (16 mm)",
+      "   Hand out at the start",
+      "   Hint: H___________....",
+      "2. A | B | C | D | E | F | G (17 mm)",
+      "   Hide at: the zoo",
+      "   Hint: _ _ _ _ _ _ _",
+      "3. (UP) | <LEFT> | 1+1=2 (42 mm)",
+      "   Hide at: @home, #2",
+      "   Hint: (U_) <L___> 1+_=_",
+      "Treasure",
+      "   Hide at: the answer to 3",
+    ])
+
+    expect saved_pdf().contains("/Count 3 ")
   })
 }
 
@@ -339,14 +365,24 @@ test "a wrong command line for a hunt exits with 2" with scenarios {
   })
 }
 
-test "hints without a hunt exit with 2" with scenarios {
-  with_tool(() => {
-    expect run_command("'Under the old oak' -o clue.png --hints") == CommandResult {
-      exit_code: 2,
-      stderr: "stereogram: --hints is only for --hunt (see --help)\n",
-    }
+fn misuse(message: Str) -> CommandResult {
+  CommandResult { exit_code: 2, stderr: "stereogram: {message} (see --help)\n" }
+}
 
+test "a hunt's options without a hunt exit with 2" with scenarios {
+  with_tool(() => {
+    expect run_command("'Under the old oak' -o clue.png --hints")
+      == misuse("--hints is only for --hunt")
+    expect run_command("'Look up' -o clue.png --paper letter")
+      == misuse("--paper is only for --hunt")
     expect read_file_bytes("clue.png") is none
+  })
+}
+
+test "standard output is refused for the key's sake, before the hunt is read" with scenarios {
+  with_tool(() => {
+    expect run_command("--hunt missing.txt -o {each("-", "/dev/stdout", "/dev/fd/1")}")
+      == misuse("a hunt's PDF can't go to standard output, since its key does")
   })
 }
 
@@ -354,21 +390,14 @@ test "the hunt file is never replaced by its PDF" with scenarios {
   with_tool(() => {
     write_file("hunt.txt", "Look up\n")
     for out in ["hunt.txt", "./hunt.txt"] {
-      expect run_command("--hunt hunt.txt -o {out}") == CommandResult {
-        exit_code: 2,
-        stderr: "stereogram: --out is the hunt file itself (see --help)\n",
-      }
+      expect run_command("--hunt hunt.txt -o {out}") == misuse("--out is the hunt file itself")
     }
 
     expect read_file("hunt.txt") == "Look up\n"
   })
 }
 
-const needs_hunt = CommandResult {
-  exit_code: 2,
-  stderr: "stereogram: a single clue makes a PNG, so an --out that ends in .pdf needs --hunt"
-    + " (see --help)\n",
-}
+const needs_hunt = misuse("a single clue makes a PNG, so an --out that ends in .pdf needs --hunt")
 
 test "forgetting --hunt doesn't replace a PDF with a picture" with scenarios {
   with_tool(() => {
