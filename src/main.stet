@@ -1,6 +1,7 @@
 import cli
 import io
 import system
+import ./clashes { Clash }
 import ./geometry { Dpi }
 import ./hunt { Hunt }
 import ./output
@@ -28,16 +29,11 @@ Options is cli.Cli {
 const exit_refused = 1
 const exit_io_failed = 3
 
-const no_room_for_key = "a hunt's PDF can't go to standard output, since its key does"
-
 fn main() -> u8 {
   options = cli.read<Options>("stereogram") catch e { return cli.report(e) }
   if options.hunt is some(file) {
     if options.clue is not none { return misused("--hunt can't be given with a CLUE") }
-    out = options.out.path() else return misused(no_room_for_key)
-    if output.means_standard_output(out) { return misused(no_room_for_key) }
-    paper = options.paper else :a4
-    return make_hunt(file.path(), out, paper, options.hints, options.seed, options.dpi)
+    return make_hunt(file.path(), options)
   }
 
   if options.paper is not none { return misused("--paper is only for --hunt") }
@@ -50,8 +46,6 @@ fn main() -> u8 {
 
   make_page(clue, out, options.seed, options.dpi)
 }
-
-fn misused(message: LogLine) -> u8 { cli.report(cli.invalid("stereogram", message)) }
 
 fn make_page(argument: Str, out: Path?, seed: u64, dpi: Dpi) -> u8 {
   // An argument has a private character in place of each byte that isn't UTF-8.
@@ -78,40 +72,24 @@ fn make_page(argument: Str, out: Path?, seed: u64, dpi: Dpi) -> u8 {
 }
 
 // Reads standard input if `file` is none.
-fn make_hunt(file: Path?, out: Path, paper: Paper, with_hints: Bool, seed: u64, dpi: Dpi) -> u8 {
-  claim before output.save_or_print(_, _) {
-    output.would_replace(out, file) returned false and hunt.parse returned _
+fn make_hunt(file: Path?, options: Options) -> u8 {
+  claim before output.save_or_print(saved, _) {
+    saved is some(out)
+      and clashes.is_input(out, file) returned false
+      and clashes.leads_to_standard_output(out) returned false
+      and hunt.parse returned _
   }
 
-  claim before output.save_or_print(_, _) { output.shares_standard_output(out) returned false }
   claim before io.write_stdout(_) { output.save_or_print returned _ }
   claim (result == 0) == (io.write_stdout returned _)
 
-  is_overwritten = output.would_replace(out, file) catch e {
-    return io.report(exit_io_failed, "stereogram: couldn't check the hunt's files: {e}")
-  }
-
-  if is_overwritten { return misused("--out is the hunt file itself") }
-
-  is_shared = output.shares_standard_output(out) catch e {
-    return io.report(exit_io_failed, "stereogram: couldn't save the PDF: {e}")
-  }
-
-  if is_shared { return misused(no_room_for_key) }
-
+  out = clashes.check(options.out.path(), file) catch clash { return report_clash(clash) }
   contents = io.reader_or_stdin(file).read_all() catch e {
     return io.report(exit_io_failed, "stereogram: couldn't read the hunt: {e}")
   }
 
-  clues = hunt.parse(contents, with_hints) catch refusal {
-    for problem in refusal.problems {
-      Log.line("stereogram: {system.unquoted_line(problem.text())}")
-    }
-
-    return exit_refused
-  }
-
-  output.save_or_print(out, add => write_pdf(clues, paper, seed, dpi, add)) catch e {
+  clues = hunt.parse(contents, options.hints) catch refusal { return report_problems(refusal) }
+  output.save_or_print(out, add => write_pdf(clues, options, add)) catch e {
     return io.report(exit_io_failed, match e {
       io.Error(cause) => "stereogram: couldn't save the PDF: {cause}"
       output.Unsynced { cause } =>
@@ -128,13 +106,37 @@ fn make_hunt(file: Path?, out: Path, paper: Paper, with_hints: Bool, seed: u64, 
 }
 
 // Only one page is in memory at a time.
-fn write_pdf(clues: Hunt, paper: Paper, seed: u64, dpi: Dpi, add: fn([u8]) fails io.Error) {
-  var document = Document.start(paper, add)
+fn write_pdf(clues: Hunt, options: Options, add: fn([u8]) fails io.Error) {
+  var document = Document.start(options.paper else :a4, add)
   for clue in clues {
-    var sheet = Page.new(clue.text, seed, dpi) catch _ { panic("a hunt's clues can all be drawn") }
+    var sheet = Page.new(clue.text, options.seed, options.dpi) catch _ {
+      panic("a hunt's clues can all be drawn")
+    }
+
     format = sheet.format
     document.add_sheet(format, clue.hint, (y, edit packed) => sheet.draw_row(y, edit packed), add)
   }
 
   document.finish(add)
+}
+
+fn misused(message: LogLine) -> u8 { cli.report(cli.invalid("stereogram", message)) }
+
+fn report_clash(clash: Clash) -> u8 {
+  match clash {
+    :with_key => misused("a hunt's PDF can't go to standard output, since its key does")
+    :with_hunt_file => misused("--out is the hunt file itself")
+    :maybe_with_key(cause) =>
+      io.report(exit_io_failed, "stereogram: couldn't save the PDF: {cause}")
+    :maybe_with_hunt_file(cause) =>
+      io.report(exit_io_failed, "stereogram: couldn't check the hunt's files: {cause}")
+  }
+}
+
+fn report_problems(refusal: hunt.Refusal) -> u8 {
+  for problem in refusal.problems {
+    Log.line("stereogram: {system.unquoted_line(problem.text())}")
+  }
+
+  exit_refused
 }

@@ -2,7 +2,6 @@
 import file_changes
 import file_details
 import io
-import system { Stdin }
 
 // Smaller writes cost more calls, and larger ones more memory. The disk's cache takes them fastest
 // if they start on its pages, so each is exactly this long.
@@ -62,27 +61,6 @@ fn write_directly(path: Path, fill: fn(fn([u8]) fails io.Error) fails io.Error)
 
 fn look_after_failure(path: Path, cause: io.Error) -> io.Stat? fails Unsure {
   io.stat(path) catch _ { fail Unsure { cause } }
-}
-
-// These are other names for `-`, wherever that leads.
-pub fn means_standard_output(out: Path) -> Bool {
-  out.display() is "/dev/stdout" | "/dev/fd/1" | "/proc/self/fd/1" | "/proc/thread-self/fd/1"
-}
-
-// Whether what's saved to `out` would meet what's printed. Nothing meets in /dev/null.
-pub fn shares_standard_output(out: Path) -> Bool fails io.Error {
-  if io.is_same_file(out, "/dev/stdout") { return not io.is_same_file(out, "/dev/null") }
-
-  // This stands for the user's terminal, but is a file of its own.
-  Terminal.is_terminal(:output) and io.is_same_file(out, "/dev/tty")
-}
-
-// Whether `out` is the input under any name. That's standard input if `input` is none.
-pub fn would_replace(out: Path, input: Path?) -> Bool fails io.Error {
-  if input is some(path) { return io.is_same_file(path, out) }
-
-  :ok(redirected) = Stdin.stat_file() else return false
-  io.stat(out) is some(found) and found.is_same_file(redirected)
 }
 
 // Returns the file that `path` names or links to, which needn't exist. Pipes, devices and
