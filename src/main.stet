@@ -29,6 +29,12 @@ Options is cli.Cli {
 const exit_refused = 1
 const exit_io_failed = 3
 
+// The words that messages use for each kind of file.
+table Product | noun: LogLine | verb: LogLine {
+  picture     | "picture"     | "write"
+  pdf         | "PDF"         | "save"
+}
+
 fn main() -> u8 {
   options = cli.read<Options>("stereogram") catch e { return cli.report(e) }
   if options.hunt is some(file) {
@@ -59,13 +65,8 @@ fn make_page(argument: Str, out: Path?, seed: u64, dpi: Dpi) -> u8 {
   format = sheet.format
   output.save_or_print(out, add => {
     png_writer.write(format, (y, edit packed) => sheet.draw_row(y, edit packed), add)
-  }) catch e {
-    return io.report(exit_io_failed, match e {
-      io.Error(cause) => "stereogram: couldn't write the picture: {cause}"
-      output.Unsynced { cause } =>
-        "stereogram: the new picture is there, but may not be safely on the disk: {cause}"
-      output.Unsure { cause } => "stereogram: can't tell if the new picture is there: {cause}"
-    })
+  }) catch failure {
+    return report_failed_save(:picture, failure)
   }
 
   0
@@ -85,21 +86,16 @@ fn make_hunt(file: Path?, options: Options) -> u8 {
 
   out = clashes.check(options.out.path(), file) catch clash { return report_clash(clash) }
   contents = io.reader_or_stdin(file).read_all() catch e {
-    return io.report(exit_io_failed, "stereogram: couldn't read the hunt: {e}")
+    return io_failed("couldn't read the hunt: {e}")
   }
 
   clues = hunt.parse(contents, options.hints) catch refusal { return report_problems(refusal) }
-  output.save_or_print(out, add => write_pdf(clues, options, add)) catch e {
-    return io.report(exit_io_failed, match e {
-      io.Error(cause) => "stereogram: couldn't save the PDF: {cause}"
-      output.Unsynced { cause } =>
-        "stereogram: the new PDF is there, but may not be safely on the disk: {cause}"
-      output.Unsure { cause } => "stereogram: can't tell if the new PDF is there: {cause}"
-    })
+  output.save_or_print(out, add => write_pdf(clues, options, add)) catch failure {
+    return report_failed_save(:pdf, failure)
   }
 
   io.write_stdout(hunt.key(clues)) catch e {
-    return io.report(exit_io_failed, "stereogram: saved the PDF, but couldn't print the key: {e}")
+    return io_failed("saved the PDF, but couldn't print the key: {e}")
   }
 
   0
@@ -122,14 +118,24 @@ fn write_pdf(clues: Hunt, options: Options, add: fn([u8]) fails io.Error) {
 
 fn misused(message: LogLine) -> u8 { cli.report(cli.invalid("stereogram", message)) }
 
+fn io_failed(message: LogLine) -> u8 { io.report(exit_io_failed, "stereogram: {message}") }
+
+fn report_failed_save(product: Product, failure: output.Failure) -> u8 {
+  summary: LogLine = match failure.outcome {
+    :unsaved => "couldn't {product.verb} the {product.noun}"
+    :unsynced => "the new {product.noun} is there, but may not be safely on the disk"
+    :unsure => "can't tell if the new {product.noun} is there"
+  }
+
+  io_failed("{summary}: {failure.cause}")
+}
+
 fn report_clash(clash: Clash) -> u8 {
   match clash {
     :with_key => misused("a hunt's PDF can't go to standard output, since its key does")
     :with_hunt_file => misused("--out is the hunt file itself")
-    :maybe_with_key(cause) =>
-      io.report(exit_io_failed, "stereogram: couldn't save the PDF: {cause}")
-    :maybe_with_hunt_file(cause) =>
-      io.report(exit_io_failed, "stereogram: couldn't check the hunt's files: {cause}")
+    :maybe_with_key(cause) => report_failed_save(:pdf, output.Failure { outcome: :unsaved, cause })
+    :maybe_with_hunt_file(cause) => io_failed("couldn't check the hunt's files: {cause}")
   }
 }
 
