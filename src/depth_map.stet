@@ -10,7 +10,7 @@ part proofs/rounding
 import masks
 import ./blocks { lanes }
 import ./geometry { Dpi, Relief, letter_relief }
-import ./layout { Lettering, PenStroke, Spot }
+import ./lettering { Lettering, PenStroke, Spot }
 
 // The bevel's width, as a share of the pen's radius.
 const bevel = 0.3

@@ -1,5 +1,6 @@
 import random
 import ./font
+import ./layout
 import ./plain
 
 // At this resolution, a pixel is a little under half a millimetre.

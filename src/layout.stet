@@ -4,6 +4,9 @@ part proofs/fitting
 
 import ./font { Glyph }
 import ./geometry { guide_height, page_height, page_width, side_margin }
+import ./lettering {
+  Lettering, PenStroke, Spot, letter_gap, on_page, pen_width, unit_for, word_gap,
+}
 
 // The box that the ink stays in, in millimetres. Its side margins are wider than half the wall's
 // separation, so that both pixels of every letter's points are on the paper.
@@ -11,23 +14,14 @@ const box_width = 216
 const box_height = 156
 const box_centre = Spot { x: F64(page_width) / 2.0, y: 98.0 }
 
-// These are in the font's units. Gaps are between the middles of strokes, and not their edges.
-const pen_width = 2
-const letter_gap = 4
-const word_gap = 9
+// These are in the font's units.
 const line_gap = 5
 const line_pitch = font.cap_height + line_gap
 
-// The length of one of the font's units, in tenths of a millimetre. The smallest gives letters that
-// are 16 mm tall. Below that, their strokes are lost in the speckles.
-const smallest_scale = 16
-const largest_scale = 70
-type Scale = Int where smallest_scale <= it <= largest_scale
-
-// A place on the page, in millimetres from its top left corner.
-pub data Spot { x: F64, y: F64 }
-pub data PenStroke { from: Spot, to: Spot }
-pub data Lettering { pen_radius: F64, strokes: List<PenStroke> }
+// These are in millimetres. The strokes of smaller letters are lost in the speckles.
+const smallest_height = 16
+const largest_height = 70
+type LetterHeight = Int where smallest_height <= it <= largest_height
 
 // What a page shows: its lines as they're drawn, and their capitals' height in millimetres.
 pub data Caption { lines: List<Text>, letter_height: Int }
@@ -52,7 +46,7 @@ type Word { text: Str, width: Int, starts_line: Bool }
 // A line has the words from `first` up to `end`.
 type Line { first: Size, end: Size, width: Int }
 
-type Arrangement { words: List<Word>, lines: List<Line>, scale: Scale }
+type Arrangement { words: List<Word>, lines: List<Line>, letter_height: LetterHeight }
 
 // The pen's ink at this spot is on the paper, well below the guide dots, and far enough from the
 // sides for both eyes to see it.
@@ -72,25 +66,20 @@ spec fn are_in_view(strokes: [PenStroke], radius: F64) -> Bool {
 // A line break in the clue starts a new line on the page.
 pub fn lay_out(clue: Str) -> Lettering fails Refusal {
   claim if succeeds { are_in_view(result.strokes, result.pen_radius) }
-
-  // A capital's ink is ten of these tall.
   claim if succeeds { 1.6 <= result.pen_radius <= 7.0 }
-  claim if succeeds { result.pen_radius == F64(arrange(clue).scale) / 10.0 }
+  claim if succeeds { result.pen_radius == F64(arrange(clue).letter_height) / 10.0 }
 
   arranged = arrange(clue)
-  place(arranged.words, arranged.lines, arranged.scale)
+  place(arranged.words, arranged.lines, arranged.letter_height)
 }
 
 // Says what `lay_out` draws for this clue.
 pub fn caption(clue: Str) -> Caption fails Refusal {
   arranged = arrange(clue)
   lines = arranged.lines.map(line => as_drawn(arranged.words[line.first..line.end]))
-
-  // A capital's ink is ten units tall, and the scale is in tenths.
-  Caption { lines, letter_height: arranged.scale }
+  Caption { lines, letter_height: arranged.letter_height }
 }
 
-// A capital's ink is ten pen radii tall.
 pub proof fn caption_gives_the_height(clue: Str) {
   require caption(clue) succeeds, lay_out(clue) succeeds
   claim F64(caption(clue).letter_height) / 10.0 == lay_out(clue).pen_radius
@@ -109,7 +98,7 @@ fn as_drawn(words: [Word]) -> Text {
 fn arrange(clue: Str) -> Arrangement fails Refusal {
   claim if succeeds {
     are_measured(result.words)
-      and is_wrapped(result.words, result.lines, result.scale, result.words.size)
+      and is_wrapped(result.words, result.lines, result.letter_height, result.words.size)
   }
 
   var words = List<Word>()
@@ -124,9 +113,9 @@ fn arrange(clue: Str) -> Arrangement fails Refusal {
 
   if words.is_empty() { fail :blank }
 
-  for scale in reverse smallest_scale..=largest_scale {
-    lines = wrap(words, scale) else continue
-    return Arrangement { words, lines, scale }
+  for letter_height in reverse smallest_height..=largest_height {
+    lines = wrap(words, letter_height) else continue
+    return Arrangement { words, lines, letter_height }
   }
 
   fail :long_clue
@@ -147,29 +136,31 @@ fn measure(word: Str) -> Int fails Refusal {
     width += letter_gap + glyph_for(character).width
   }
 
-  if not fits(width, smallest_scale, box_width) { fail :long_word(word) }
+  if not fits(width, smallest_height, box_width) { fail :long_word(word) }
   width
 }
 
-// Whether strokes that span this many of the font's units keep their ink within `room` millimetres.
-fn fits(span: Int, scale: Int, room: Int) -> Bool { (span + pen_width) * scale <= room * 10 }
+// Whether strokes that span this many units keep their ink within `room` millimetres.
+fn fits(span: Int, letter_height: Int, room: Int) -> Bool {
+  (span + pen_width) * letter_height <= room * 10
+}
 
-fn height(line_count: Size) -> Int { line_count * line_pitch - line_gap }
+fn height_of_lines(line_count: Size) -> Int { line_count * line_pitch - line_gap }
 
 // Puts as many words on each line as fit. Returns none if a word is too wide for the page, or the
 // lines are too many.
-fn wrap(words: [Word], scale: Scale) -> List<Line>? {
-  claim if result is some(lines) { is_wrapped(words, lines, scale, words.size) }
+fn wrap(words: [Word], letter_height: LetterHeight) -> List<Line>? {
+  claim if result is some(lines) { is_wrapped(words, lines, letter_height, words.size) }
 
   var lines = List<Line>()
   for at, word in words {
     if not word.starts_line
         and edit lines.last() is some(line)
-        and fits(line.width + word_gap + word.width, scale, box_width) {
+        and fits(line.width + word_gap + word.width, letter_height, box_width) {
       line.end = at + 1
       line.width += word_gap + word.width
-    } else if fits(word.width, scale, box_width)
-        and fits(height(lines.size + 1), scale, box_height) {
+    } else if fits(word.width, letter_height, box_width)
+        and fits(height_of_lines(lines.size + 1), letter_height, box_height) {
       lines.push(Line { first: at, end: at + 1, width: word.width })
     } else {
       return none
@@ -179,43 +170,35 @@ fn wrap(words: [Word], scale: Scale) -> List<Line>? {
   lines
 }
 
-fn place(words: [Word], lines: [Line], scale: Scale) -> Lettering fails Refusal {
-  proved require are_measured(words), is_wrapped(words, lines, scale, words.size)
+fn place(words: [Word], lines: [Line], letter_height: LetterHeight) -> Lettering fails Refusal {
+  proved require are_measured(words), is_wrapped(words, lines, letter_height, words.size)
   claim if succeeds { are_in_view(result.strokes, result.pen_radius) }
   claim if succeeds { 1.6 <= result.pen_radius <= 7.0 }
-  claim if succeeds { result.pen_radius == F64(scale) / 10.0 }
+  claim if succeeds { result.pen_radius == F64(letter_height) / 10.0 }
 
-  unit = F64(scale) / 10.0
-  pen_radius = F64(pen_width) / 2.0 * unit
-  var strokes = List<PenStroke>()
+  unit = unit_for(letter_height)
+  var drawn = Lettering.new(unit)
   for number, line in lines {
-    invariant are_in_view(strokes, pen_radius)
+    invariant drawn.pen_radius == unit, are_in_view(drawn.strokes, unit)
 
     var offset = 0
     for at in line.first..line.end {
-      invariant are_in_view(strokes, pen_radius), offset == span(words, line.first, at)
+      invariant drawn.pen_radius == unit,
+        are_in_view(drawn.strokes, unit),
+        offset == span(words, line.first, at)
 
       proof span_grows(words, line.first, at, line.end)
       proof span_grows(words, line.first, at + 1, line.end)
       for character in words[at].text.chars {
-        invariant are_in_view(strokes, pen_radius), offset >= 0
+        invariant drawn.pen_radius == unit, are_in_view(drawn.strokes, unit), offset >= 0
         invariant offset + advance(_rest.chars.remaining()) + word_gap - letter_gap
           == span(words, line.first, at + 1)
 
         glyph = glyph_for(character)
         corner = corner_of(offset, line.width, number, lines.size, unit)
         prove offset + glyph.width <= line.width
-        for stroke in glyph.strokes {
-          invariant are_in_view(strokes, pen_radius)
-
-          proof point_is_in_view(stroke.from, offset, line.width, number, lines.size, scale)
-          proof point_is_in_view(stroke.to, offset, line.width, number, lines.size, scale)
-          strokes.push(PenStroke {
-            from: on_page(stroke.from, corner, unit),
-            to: on_page(stroke.to, corner, unit),
-          })
-        }
-
+        proof glyph_is_in_view(glyph, offset, line.width, number, lines.size, letter_height)
+        drawn.add(glyph, corner)
         offset += glyph.width + letter_gap
       }
 
@@ -223,22 +206,18 @@ fn place(words: [Word], lines: [Line], scale: Scale) -> Lettering fails Refusal 
     }
   }
 
-  Lettering { pen_radius, strokes }
+  drawn
 }
 
 // Returns the top left corner of a glyph that's `offset` units along line number `number`.
 fn corner_of(offset: Int, line_width: Int, number: Size, line_count: Size, unit: F64) -> Spot {
   left = F64(offset) - F64(line_width) / 2.0
-  top = F64(number * line_pitch) - F64(height(line_count)) / 2.0
+  top = F64(number * line_pitch) - F64(height_of_lines(line_count)) / 2.0
   Spot { x: box_centre.x + left * unit, y: box_centre.y + top * unit }
 }
 
-fn on_page(point: font.Point, corner: Spot, unit: F64) -> Spot {
-  Spot { x: corner.x + F64(point.x) * unit, y: corner.y + F64(point.y) * unit }
-}
-
 // A page's number is 6 mm tall, and halfway down the white strip at its left.
-const number_unit = 0.6
+const number_unit = unit_for(6)
 
 const number_corner = Spot {
   x: 4.0,
@@ -246,25 +225,19 @@ const number_corner = Spot {
 }
 
 pub fn lay_out_number(number: Size) -> Lettering {
-  var strokes = List<PenStroke>(), corner = number_corner
+  var drawn = Lettering.new(number_unit), corner = number_corner
   for digit in "{number}".chars {
     glyph = font.glyph(digit) else panic("the font has every digit")
-    for stroke in glyph.strokes {
-      strokes.push(PenStroke {
-        from: on_page(stroke.from, corner, number_unit),
-        to: on_page(stroke.to, corner, number_unit),
-      })
-    }
-
+    drawn.add(glyph, corner)
     corner.x += F64(glyph.width + letter_gap) * number_unit
   }
 
-  Lettering { pen_radius: F64(pen_width) / 2.0 * number_unit, strokes }
+  drawn
 }
 
 // A hint's ink starts 2 mm below the picture, and is 4 mm tall if there's room.
 const hint_top = page_height + 2
-const largest_hint_unit = 0.4
+const largest_hint_unit = unit_for(4)
 
 // The pen's ink at this spot is from 2 to 6.4 mm under the picture, and between its sides. That's
 // to within a micron, for rounding. The narrowest margin, on A4, is 13 mm.
@@ -303,21 +276,13 @@ pub fn lay_out_hint(hint: Str) -> Lettering {
   }
 
   unit = hint_unit(width)
-  pen_radius = F64(pen_width) / 2.0 * unit
-  var strokes = List<PenStroke>()
+  var drawn = Lettering.new(unit)
   for (offset, glyph) in glyphs {
-    corner = hint_corner(offset, width, unit)
-    for stroke in glyph.strokes {
-      proof point_is_in_margin(stroke.from, offset, width)
-      proof point_is_in_margin(stroke.to, offset, width)
-      strokes.push(PenStroke {
-        from: on_page(stroke.from, corner, unit),
-        to: on_page(stroke.to, corner, unit),
-      })
-    }
+    proof glyph_is_in_margin(glyph, offset, width)
+    drawn.add(glyph, hint_corner(offset, width, unit))
   }
 
-  Lettering { pen_radius, strokes }
+  drawn
 }
 
 fn hint_unit(width: Int) -> F64 {
@@ -327,5 +292,5 @@ fn hint_unit(width: Int) -> F64 {
 // Returns the top left corner of a glyph that's `offset` units along a hint.
 fn hint_corner(offset: Int, width: Int, unit: F64) -> Spot {
   left = F64(offset) - F64(width) / 2.0
-  Spot { x: F64(page_width) / 2.0 + left * unit, y: F64(hint_top) + F64(pen_width) / 2.0 * unit }
+  Spot { x: F64(page_width) / 2.0 + left * unit, y: F64(hint_top) + unit }
 }

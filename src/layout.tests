@@ -81,7 +81,7 @@ fn expect_in_view(clue: Str) {
   }
 }
 
-// The plain version wraps whole copies of the glyphs, at every scale.
+// The plain version wraps whole copies of the glyphs, at every height.
 //
 // Glyphs that stand side by side, as a word or a line. Each is paired with its distance from the
 // run's left end.
@@ -98,11 +98,11 @@ fn plain_lay_out(clue: Str) -> Lettering fails Refusal {
   paragraphs = clue.lines().map(line => line.words().map(word => plain_spell(word)))
   if paragraphs.all(words => words.is_empty()) { fail :blank }
 
-  for scale in reverse smallest_scale..=largest_scale {
-    lines = plain_wrap(paragraphs, scale)
-    is_narrow_enough = lines.all(line => fits(line.width, scale, box_width))
-    if is_narrow_enough and fits(height(lines.size), scale, box_height) {
-      return plain_place(lines, scale)
+  for letter_height in reverse smallest_height..=largest_height {
+    lines = plain_wrap(paragraphs, letter_height)
+    is_narrow_enough = lines.all(line => fits(line.width, letter_height, box_width))
+    if is_narrow_enough and fits(height_of_lines(lines.size), letter_height, box_height) {
+      return plain_place(lines, letter_height)
     }
   }
 
@@ -116,18 +116,18 @@ fn plain_spell(word: Str) -> Run fails Refusal {
     run.add(Run { glyphs: [(0, glyph)], width: glyph.width }, letter_gap)
   }
 
-  if not fits(run.width, smallest_scale, box_width) { fail :long_word(word) }
+  if not fits(run.width, smallest_height, box_width) { fail :long_word(word) }
   run
 }
 
 // Puts as many words on each line as fit. A word that's too wide gets a line to itself.
-fn plain_wrap(paragraphs: [List<Run>], scale: Int) -> List<Run> {
+fn plain_wrap(paragraphs: [List<Run>], letter_height: Int) -> List<Run> {
   var lines = List<Run>()
   for words in paragraphs {
     for at, word in words {
       if at > 0
           and edit lines.last() is some(line)
-          and fits(line.width + word_gap + word.width, scale, box_width) {
+          and fits(line.width + word_gap + word.width, letter_height, box_width) {
         line.add(word, word_gap)
       } else {
         lines.push(word)
@@ -138,11 +138,11 @@ fn plain_wrap(paragraphs: [List<Run>], scale: Int) -> List<Run> {
   lines
 }
 
-fn plain_place(lines: [Run], scale: Int) -> Lettering {
-  unit = F64(scale) / 10.0
+fn plain_place(lines: [Run], letter_height: Int) -> Lettering {
+  unit = F64(letter_height) / 10.0
   var strokes = List<PenStroke>()
   for number, line in lines {
-    top = F64(number * (font.cap_height + line_gap)) - F64(height(lines.size)) / 2.0
+    top = F64(number * (font.cap_height + line_gap)) - F64(height_of_lines(lines.size)) / 2.0
     for (offset, glyph) in line.glyphs {
       left = F64(offset) - F64(line.width) / 2.0
       corner = Spot { x: box_centre.x + left * unit, y: box_centre.y + top * unit }

@@ -5,7 +5,8 @@
 import codec
 import ./blocks { lanes }
 import ./geometry { page_height, page_width }
-import ./layout { Lettering, Spot }
+import ./layout
+import ./lettering { Lettering, Spot }
 import ./png_writer { Format }
 
 // On its side, in millimetres.

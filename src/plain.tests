@@ -2,7 +2,7 @@
 // code.
 import random
 import ./geometry { Dpi, Relief }
-import ./layout { Lettering, PenStroke }
+import ./lettering { Lettering, PenStroke }
 import ./sight { Separation }
 
 // Generated rows use small separations, so that most pairs are on the paper and many compete.

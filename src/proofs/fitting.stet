@@ -35,44 +35,56 @@ proof fn span_grows(words: [Word], first: Int, at: Int, end: Int) {
   if end > first { span_grows(words, first, min(at, end - 1), end - 1) }
 }
 
-spec fn has_room(span: Int, scale: Int, room: Int) -> Bool {
-  (span + pen_width) * scale <= room * 10
+spec fn has_room(span: Int, letter_height: Int, room: Int) -> Bool {
+  (span + pen_width) * letter_height <= room * 10
 }
 
 // The lines have the first `count` words, each once and in order, and they fit the box.
-spec fn is_wrapped(words: [Word], lines: [Line], scale: Int, count: Int) -> Bool {
+spec fn is_wrapped(words: [Word], lines: [Line], letter_height: Int, count: Int) -> Bool {
   count == (if lines.is_empty() { 0 } else { lines[lines.size - 1].end })
-    and (lines.is_empty() or has_room(lines.size * line_pitch - line_gap, scale, box_height))
+    and (lines.is_empty()
+      or has_room(lines.size * line_pitch - line_gap, letter_height, box_height))
     and every number, line in lines {
       line.first == (if number == 0 { 0 } else { lines[number - 1].end })
         and line.first < line.end <= words.size
         and line.width == span(words, line.first, line.end) - word_gap
-        and has_room(line.width, scale, box_width)
+        and has_room(line.width, letter_height, box_width)
     }
 }
 
-proof fn point_is_in_view(
-  point: font.Point,
+proof fn glyph_is_in_view(
+  glyph: Glyph,
   offset: Int,
   line_width: Int,
   number: Size,
   line_count: Size,
-  scale: Scale,
+  letter_height: LetterHeight,
 ) {
-  require 0 <= offset, offset + point.x <= line_width, has_room(line_width, scale, box_width)
-  require number < line_count, has_room(line_count * line_pitch - line_gap, scale, box_height)
+  require font.are_within(glyph.strokes, glyph.width)
+  require 0 <= offset,
+    offset + glyph.width <= line_width,
+    has_room(line_width, letter_height, box_width)
+  require number < line_count,
+    has_room(line_count * line_pitch - line_gap, letter_height, box_height)
 
-  spec unit = F64(scale) / 10.0
+  spec unit = unit_for(letter_height)
   spec corner = corner_of(offset, line_width, number, line_count, unit)
-  claim is_in_view(on_page(point, corner, unit), F64(pen_width) / 2.0 * unit)
+  claim every stroke in glyph.strokes {
+    is_in_view(on_page(stroke.from, corner, unit), unit)
+      and is_in_view(on_page(stroke.to, corner, unit), unit)
+  }
 
   prove line_width <= 133, line_count <= 7
 }
 
-proof fn point_is_in_margin(point: font.Point, offset: Int, width: Int) {
-  require 0 <= offset, offset + point.x <= width, width + pen_width <= Int.max_value()
+proof fn glyph_is_in_margin(glyph: Glyph, offset: Int, width: Int) {
+  require font.are_within(glyph.strokes, glyph.width)
+  require 0 <= offset, offset + glyph.width <= width, width + pen_width <= Int.max_value()
 
   spec unit = hint_unit(width)
   spec corner = hint_corner(offset, width, unit)
-  claim is_in_margin(on_page(point, corner, unit), F64(pen_width) / 2.0 * unit)
+  claim every stroke in glyph.strokes {
+    is_in_margin(on_page(stroke.from, corner, unit), unit)
+      and is_in_margin(on_page(stroke.to, corner, unit), unit)
+  }
 }
