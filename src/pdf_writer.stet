@@ -5,7 +5,7 @@
 import codec
 import ./blocks { lanes }
 import ./geometry { page_height, page_width }
-import ./layout
+import ./labels
 import ./lettering { Lettering, Spot }
 import ./png_writer { Format }
 
@@ -126,9 +126,9 @@ fn drawing(paper: Paper, number: Size, hint: Str?) -> Text {
   size = "{points(F64(page_width))} 0 0 {points(F64(page_height))}"
   corner = on_sheet(Spot { x: 0.0, y: F64(page_height) }, paper)
   var commands = "q {size} {corner} cm /Picture Do Q\n"
-  commands.add(stroking(layout.lay_out_number(number), paper))
+  commands.add(stroking(labels.lay_out_number(number), paper))
   if hint is some(text) {
-    commands.add("\n{stroking(layout.lay_out_hint(text), paper)}")
+    commands.add("\n{stroking(labels.lay_out_hint(text), paper)}")
   }
 
   commands

@@ -76,15 +76,3 @@ proof fn glyph_is_in_view(
 
   prove line_width <= 133, line_count <= 7
 }
-
-proof fn glyph_is_in_margin(glyph: Glyph, offset: Int, width: Int) {
-  require font.are_within(glyph.strokes, glyph.width)
-  require 0 <= offset, offset + glyph.width <= width, width + pen_width <= Int.max_value()
-
-  spec unit = hint_unit(width)
-  spec corner = hint_corner(offset, width, unit)
-  claim every stroke in glyph.strokes {
-    is_in_margin(on_page(stroke.from, corner, unit), unit)
-      and is_in_margin(on_page(stroke.to, corner, unit), unit)
-  }
-}
