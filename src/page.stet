@@ -7,7 +7,7 @@ import ./chains { Chains }
 import ./depth_map { DepthMap }
 import ./geometry { Dpi, Relief, guide_height, letter_relief }
 import ./layout
-import ./png_writer { Format, Palette }
+import ./raster { Format, Palette }
 import ./sight { Separation, is_visible, left_pixel, right_pixel }
 import ./speckles { Colour, Noise, are_colours, colour_at, noise_at }
 

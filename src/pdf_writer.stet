@@ -7,7 +7,7 @@ import ./blocks { lanes }
 import ./geometry { page_height, page_width }
 import ./labels
 import ./lettering { Lettering, Spot }
-import ./png_writer { Format }
+import ./raster { Format }
 
 // On its side, in millimetres.
 pub table Paper | width: F64 | height: F64 {
@@ -42,7 +42,8 @@ pub fn Document.start<E>(paper: Paper, add: fn([u8]) fails E) -> Document fails 
   document
 }
 
-// Adds the next sheet. It calls draw_row as `png_writer.write` does.
+// Adds the next sheet. It calls draw_row for each row from the top, and passes its bytes to `add`
+// before it asks for the next.
 pub fn Document.add_sheet<E>(
   edit self,
   format: Format,
@@ -62,8 +63,8 @@ pub fn Document.add_sheet<E>(
   @begin(contents, add)
   @put("<< /Length {commands.size} >>\nstream\n{commands}\nendstream\nendobj\n", add)
 
-  row_size = format.width.ceil_div(4)
-  last_byte_mask = u8(255) <<% (2 * (4 * row_size - format.width))
+  row_size = format.row_size()
+  last_byte_mask = format.last_byte_mask()
   var row = List.filled(row_size.round_up(lanes), u8(0))
   @begin(picture, add)
   @put(picture_entries(format, row_size * format.height) + "\nstream\n", add)

@@ -1,12 +1,4 @@
-import ./plain
-import ./png_writer { Palette }
-
-const palette: Palette = [[0, 1, 2], [3, 4, 5], [6, 7, 8], [9, 10, 11]]
-
-// It goes on past the end of the row, as it may.
-fn draw_stripes(y: Size, edit packed: [u8]) {
-  packed.copy_from(plain.packed(List.filled_by(4 * packed.size, x => u8((x + y) % 4))))
-}
+import ./raster { Full, draw_stripes, stripes }
 
 fn striped(paper: Paper, sheet_count: Int, format: Format, hint: Str? = none) -> List<u8> {
   var bytes = List<u8>()
@@ -24,20 +16,18 @@ fn striped(paper: Paper, sheet_count: Int, format: Format, hint: Str? = none) ->
   bytes
 }
 
-const small = Format { width: 5, height: 2, dpi: 100, palette }
-
 test "a picture's rows follow its size and palette, with their spare bits clear" {
-  bytes = striped(:a4, 1, small)
+  bytes = striped(:a4, 1, stripes)
   expect bytes.contains("/Width 5 /Height 2\n") and bytes.contains("<000102030405060708090a0b>")
   expect bytes.contains(concat(["/Length 4 >>\nstream\n", [0x1b, 0, 0x6c, 0x40], "\nendstream\n"]))
 }
 
 test "the picture is 254 by 184 mm, in the middle of either paper" {
-  a4 = striped(:a4, 1, small)
+  a4 = striped(:a4, 1, stripes)
   expect a4.contains("/MediaBox [0 0 841.8898 595.2756]")
   expect a4.contains("q 720.0000 0 0 521.5748 60.9449 36.8504 cm /Picture Do Q")
 
-  letter = striped(:letter, 1, small)
+  letter = striped(:letter, 1, stripes)
   expect letter.contains("/MediaBox [0 0 792.0000 612.0000]")
   expect letter.contains("q 720.0000 0 0 521.5748 36.0000 45.2126 cm /Picture Do Q")
 }
@@ -45,12 +35,13 @@ test "the picture is 254 by 184 mm, in the middle of either paper" {
 test "a hint is drawn after the number, with a pen of its own, on either paper" {
   // The blank's stroke is 1.6 mm long, and 5.6 mm under the picture.
   pen = " l\nS\n0 G 1 J 2.2677 w\n"
-  expect striped(:a4, 1, small, "_").contains("{pen}418.6772 20.9764 m 423.2126 20.9764 l\nS\n")
-  expect striped(:letter, 1, small, "_").contains("{pen}393.7323 29.3386 m 398.2677 29.3386 l\nS\n")
+  expect striped(:a4, 1, stripes, "_").contains("{pen}418.6772 20.9764 m 423.2126 20.9764 l\nS\n")
+  expect striped(:letter, 1, stripes, "_")
+    .contains("{pen}393.7323 29.3386 m 398.2677 29.3386 l\nS\n")
 }
 
 test "the table at the end finds every object" (sheet_count: u8, width: u8, height: u8) {
-  format = Format { ..small, width: 1 + Int(width), height: 1 + height % 4 }
+  format = Format { ..stripes, width: 1 + Int(width), height: 1 + height % 4 }
   bytes = striped(:a4, sheet_count, format, if each(false, true) { "O__" } else { none })
   [.., "startxref", start, "%%EOF"] =
     bytes.last_items(40).utf8_lossy().lines() else panic("the ending is wrong")
@@ -66,12 +57,10 @@ test "the table at the end finds every object" (sheet_count: u8, width: u8, heig
   }
 }
 
-type Full {}
-
 test "each row is written before the next is drawn, and a failed write stops the drawing" {
   var document = Document { paper: :a4 }, drawn = 0
   expect document.add_sheet(
-    Format { ..small, height: 100 },
+    Format { ..stripes, height: 100 },
     none,
     (_, edit packed) => {
       drawn += 1

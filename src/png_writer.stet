@@ -5,15 +5,7 @@
 // own.
 import crc
 import ./blocks { lanes }
-import ./geometry { Dpi }
-
-// Red, green and blue for each colour.
-pub type Palette = [[u8; 3]; 4]
-
-// A row this long still fits in one stored block.
-pub type Side = Int where 1 <= it <= 65535
-
-pub data Format { width: Side, height: Side, dpi: Dpi, palette: Palette }
+import ./raster { Format }
 
 const signature: [u8; 8] = [0x89, 'P', 'N', 'G', '\r', '\n', 0x1a, '\n']
 const zlib_header: [u8; 2] = [0x78, 0x01]
@@ -24,15 +16,14 @@ const pixels_at = lanes
 const deflate_at = pixels_at - 6
 
 // Calls draw_row for each row from the top, and passes its bytes to `add` before it asks for the
-// next. draw_row packs four pixels into each byte, with the leftmost in the highest bits. It's
-// given a whole number of blocks, and whatever it puts beyond the last pixel is ignored.
+// next.
 pub fn write<E>(format: Format, draw_row: fn(Size, edit [u8]), add: fn([u8]) fails E) fails E {
   add(header(format))
 
-  row_size = format.width.ceil_div(4)
+  row_size = format.row_size()
   row_end = pixels_at + row_size
   blocks_end = row_end.round_up(lanes)
-  last_byte_mask = u8(255) <<% (2 * (4 * row_size - format.width))
+  last_byte_mask = format.last_byte_mask()
 
   // There's room at the end for both checksums.
   var chunk = List.filled(blocks_end + lanes, u8(0)), checksum = Adler32 {}

@@ -1,18 +1,10 @@
 import codec
-import ./plain
-
-const palette: Palette = [[0, 1, 2], [3, 4, 5], [6, 7, 8], [9, 10, 11]]
-
-// It goes on past the end of the row, as it may.
-fn draw_stripes(y: Size, edit packed: [u8]) {
-  packed.copy_from(plain.packed(List.filled_by(4 * packed.size, x => u8((x + y) % 4))))
-}
+import ./raster { Full, draw_stripes, stripes }
 
 // The checksums here are from Python's zlib.
 test "a small picture, chunk by chunk" {
   var bytes = List<u8>()
-  format = Format { width: 5, height: 2, dpi: 100, palette }
-  write(format, (y, edit packed) => draw_stripes(y, edit packed), piece => bytes.extend(piece))
+  write(stripes, (y, edit packed) => draw_stripes(y, edit packed), piece => bytes.extend(piece))
   expected = [
     "89504e470d0a1a0a",
     "0000000d4948445200000005000000020203000000ed04fece",
@@ -26,11 +18,9 @@ test "a small picture, chunk by chunk" {
   expect codec.hex(bytes) == expected.join("")
 }
 
-type Full {}
-
 test "each row is written before the next is drawn, and a failed write stops the drawing" {
   var drawn = 0, writes = 0
-  format = Format { width: 8, height: 100, dpi: 100, palette }
+  format = Format { ..stripes, width: 8, height: 100 }
   expect write(
     format,
     (_, edit _packed) => { drawn += 1 },
