@@ -4,9 +4,9 @@ import hashlib
 import os
 import random
 import re
-import struct
 import subprocess
-import zlib
+
+from png_reader import decode
 
 PROGRAM = os.environ["PROGRAM"]
 POINTS_PER_MM = 72 / 25.4
@@ -78,19 +78,13 @@ def read_sheets(path):
 
 def picture_alone(clue, options):
     """Returns the clue's own PNG, as the entries that its picture must have in a PDF."""
-    png = subprocess.check_output([PROGRAM, clue, "-o", "-", *options])
-    chunks, at = {}, 8
-    while at < len(png):
-        size, kind = struct.unpack_from(">I4s", png, at)
-        chunks.setdefault(kind, []).append(png[at + 8:at + 8 + size])
-        at += 12 + size
-    width, height, bits = struct.unpack_from(">IIB", chunks[b"IHDR"][0])
-    rows = bytearray(zlib.decompress(b"".join(chunks[b"IDAT"])))
-    del rows[::len(rows) // height]
+    png = decode(subprocess.check_output([PROGRAM, clue, "-o", "-", *options]))
+    rows = b"".join(png.rows)
     return {
-        "/Type": "/XObject", "/Subtype": "/Image", "/Width": width, "/Height": height,
-        "/ColorSpace": ["/Indexed", "/DeviceRGB", 3, f"<{chunks[b'PLTE'][0].hex()}>"],
-        "/BitsPerComponent": bits, "/Interpolate": "false", "/Length": len(rows), "stream": rows,
+        "/Type": "/XObject", "/Subtype": "/Image", "/Width": png.width, "/Height": png.height,
+        "/ColorSpace": ["/Indexed", "/DeviceRGB", 3, f"<{png.palette.hex()}>"],
+        "/BitsPerComponent": png.bits, "/Interpolate": "false",
+        "/Length": len(rows), "stream": rows,
     }
 
 

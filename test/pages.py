@@ -2,11 +2,11 @@
 """Runs the built program, and reads its pages as a printer and a pair of eyes would."""
 import hashlib
 import os
-import struct
 import subprocess
 import tempfile
 import time
-import zlib
+
+from png_reader import decode
 
 PROGRAM = os.environ["PROGRAM"]
 LONG_CLUE = "Look behind grandmother's clock, then walk 20 steps north and dig by the gate!"
@@ -15,28 +15,6 @@ LONG_CLUE = "Look behind grandmother's clock, then walk 20 steps north and dig b
 def make(clue, *options):
     command = [PROGRAM, clue, "-o", "-", *options]
     return subprocess.run(command, check=True, stdout=subprocess.PIPE).stdout
-
-
-def decode(png):
-    """Checks every checksum, and returns the width and the packed rows."""
-    assert png[:8] == b"\x89PNG\r\n\x1a\n"
-    chunks, at = {}, 8
-    while at < len(png):
-        size, kind = struct.unpack_from(">I4s", png, at)
-        end = at + 8 + size
-        assert struct.unpack_from(">I", png, end)[0] == zlib.crc32(png[at + 4:end])
-        chunks.setdefault(kind, []).append(png[at + 8:end])
-        at = end + 4
-    assert list(chunks) == [b"IHDR", b"PLTE", b"pHYs", b"IDAT", b"IEND"]
-
-    width, height = struct.unpack_from(">II", chunks[b"IHDR"][0])
-    per_metre = struct.unpack_from(">I", chunks[b"pHYs"][0])[0]
-    assert round(1000 * width / per_metre) == 254 and round(1000 * height / per_metre) == 184
-
-    data = zlib.decompress(b"".join(chunks[b"IDAT"]))
-    stride = 1 + (width + 3) // 4
-    assert len(data) == stride * height and not any(data[::stride])
-    return width, [data[at + 1:at + stride] for at in range(0, len(data), stride)]
 
 
 def separation_seen(rows, x, y):
@@ -55,7 +33,7 @@ def separation_seen(rows, x, y):
 def check_the_letters_can_be_seen():
     # At 100 dpi, the wall's pairs are 124 pixels apart and the letters' are 117. This looks at
     # spots 14 mm apart, which for this clue are all well on or off a stroke.
-    _, rows = decode(make("HI."))
+    rows = decode(make("HI.")).rows
     marks = {124: ".", 117: "#"}
     seen = [
         "".join(
@@ -121,8 +99,7 @@ def check_a_dozen_pages_take_seconds():
 def check_the_smallest_and_largest_pages():
     # At 51 dpi, a row's last byte has spare pixels.
     for dpi in [50, 51, 1200]:
-        width, _ = decode(make(LONG_CLUE, "--dpi", str(dpi)))
-        assert width == 10 * dpi
+        assert decode(make(LONG_CLUE, "--dpi", str(dpi))).width == 10 * dpi
 
 
 check_the_letters_can_be_seen()
