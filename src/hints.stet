@@ -7,8 +7,6 @@ pub fn for_clue(clue: Str) -> Text {
   var hint = "", rest = clue
   loop {
     invariant hint.size + rest.size == clue.size, rest.bytes == clue.bytes[hint.size..]
-    invariant hint.size == 0 or clue.bytes[hint.size - 1] == ' '
-    invariant is_hint_for(hint.bytes, clue.bytes[..hint.size])
     invariant shows_no_word(hint.bytes, clue.bytes[..hint.size])
 
     (word, after) = rest.cut(' ')

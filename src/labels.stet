@@ -50,6 +50,8 @@ pub fn lay_out_hint(hint: Str) -> Lettering {
   var glyphs = List<(Int, Glyph)>(), next_offset = 0, width = 0
   for character in hint.chars {
     invariant 0 <= width <= next_offset
+
+    // No glyph reaches past the width that the hint will be sized for.
     invariant every (offset, glyph) in glyphs {
       0 <= offset and offset + glyph.width <= width and font.are_within(glyph.strokes, glyph.width)
     }

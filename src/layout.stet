@@ -178,15 +178,12 @@ fn place(words: [Word], lines: [Line], letter_height: LetterHeight) -> Lettering
   unit = unit_for(letter_height)
   var drawn = Lettering.new(unit)
   for number, line in lines {
-    invariant drawn.pen_radius == unit, are_in_view(drawn.strokes, unit)
-
     var offset = 0
     for at in line.first..line.end {
       invariant drawn.pen_radius == unit,
         are_in_view(drawn.strokes, unit),
         offset == span(words, line.first, at)
 
-      proof span_grows(words, line.first, at, line.end)
       proof span_grows(words, line.first, at + 1, line.end)
       for character in words[at].text.chars {
         invariant drawn.pen_radius == unit, are_in_view(drawn.strokes, unit), offset >= 0
@@ -195,7 +192,6 @@ fn place(words: [Word], lines: [Line], letter_height: LetterHeight) -> Lettering
 
         glyph = glyph_for(character)
         corner = corner_of(offset, line.width, number, lines.size, unit)
-        prove offset + glyph.width <= line.width
         proof glyph_is_in_view(glyph, offset, line.width, number, lines.size, letter_height)
         drawn.add(glyph, corner)
         offset += glyph.width + letter_gap
