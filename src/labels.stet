@@ -17,7 +17,7 @@ pub fn lay_out_number(number: Size) -> Lettering {
   var drawn = Lettering.new(number_unit), corner = number_corner
   for digit in "{number}".chars {
     glyph = font.glyph(digit) else panic("the font has every digit")
-    drawn.add(glyph, corner)
+    drawn.add_glyph(glyph, corner)
     corner.x += F64(glyph.width + letter_gap) * number_unit
   }
 
@@ -70,7 +70,7 @@ pub fn lay_out_hint(hint: Str) -> Lettering {
   var drawn = Lettering.new(unit)
   for (offset, glyph) in glyphs {
     proof glyph_is_in_margin(glyph, offset, width)
-    drawn.add(glyph, hint_corner(offset, width, unit))
+    drawn.add_glyph(glyph, hint_corner(offset, width, unit))
   }
 
   drawn

@@ -193,7 +193,7 @@ fn place(words: [Word], lines: [Line], letter_height: LetterHeight) -> Lettering
         glyph = glyph_for(character)
         corner = corner_of(offset, line.width, number, lines.size, unit)
         proof glyph_is_in_view(glyph, offset, line.width, number, lines.size, letter_height)
-        drawn.add(glyph, corner)
+        drawn.add_glyph(glyph, corner)
         offset += glyph.width + letter_gap
       }
 

@@ -20,7 +20,7 @@ pub fn unit_for(letter_height: Int) -> F64 { F64(letter_height) / 10.0 }
 pub fn Lettering.new(unit: F64) -> Lettering { Lettering { pen_radius: unit, strokes: [] } }
 
 // `corner` is the top left of the glyph's strokes.
-pub fn Lettering.add(edit self, glyph: Glyph, corner: Spot) {
+pub fn Lettering.add_glyph(edit self, glyph: Glyph, corner: Spot) {
   unit = @pen_radius
   for stroke in glyph.strokes {
     @strokes.push(PenStroke {
