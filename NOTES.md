@@ -30,16 +30,25 @@
 - The speckles depend on the clue exactly as it was typed, as well as on the seed, so only about one
   pair of clues in four billion shares a pattern. In a hunt, "as it was typed" is the clue's trimmed
   lines, joined by line feeds.
+- A failure with the new file already in place exits with 3, and says which it was:
+  `the new PDF is there, but may not be safely on the disk`,
+  `saved the PDF, but couldn't print the key`, or, if the disk won't say which file it has,
+  `can't tell if the new PDF is there`. For a single clue, the first and the last say `picture`.
+- If a single clue is going to standard output and that pipe closes early, the exit code is 141.
+- A single clue's OUT can't end in `.pdf` in any mix of capitals.
+- A clue or a hunt file that isn't UTF-8 is refused. So is a blank clue, a hunt with no clues, an
+  empty place and a place with no clue.
 - A run that's interrupted or killed while saving leaves the old file whole, but may leave a hidden
   `.NAME.….saving~` file beside it. The next save to that name removes it, unless several runs were
   saving to that name together. Then their files may stay until they're removed by hand.
-- In a hunt file, only a line feed ends a line. A place is trimmed as a line is, and the key prints it
-  unchanged.
+- In a hunt file, only a line feed ends a line. A place is trimmed as a line is, and the key prints
+  it unchanged.
 - A clue with several faults is reported once, and a fault in its place comes before one in its
   words. A hunt of over 99 clues has its faulty ones reported too.
 - OUT is the hunt file if it's that file by any name or link, or if standard input comes from it.
 - For a hunt, `-o /dev/stdout` and `-o /dev/fd/1` are refused as `-o -` is, even if standard output
-  is `/dev/null`. So is `-o /dev/tty` if standard output is a terminal.
+  is `/dev/null`. So is `-o /dev/tty` if standard output is a terminal. `-o /dev/null > /dev/null`
+  is allowed.
 - A hint is measured by its ink, as a clue is. Its capitals' tops are 2 mm under the picture however
   small they are, and the tails of `Q`, `,` and `;` hang a tenth of their height below them.
 - A hint has no smallest size, so `--hints` never makes a clue faulty.
